@@ -1,0 +1,56 @@
+// Runs of addresses. They're i128s, so that no sum of an ELF file's 64-bit numbers can overflow.
+
+// The bytes from `start` up to, but not including, `end`.
+pub data Span { start: i128, end: i128 } where 0 <= start <= end
+
+pub fn Span.at(start: i128, size: u64) -> Span {
+  require start >= 0
+
+  Span { start, end: start + size }
+}
+
+pub fn Span.size(self) -> i128 { @end - @start }
+
+pub fn Span.has(self, address: i128) -> Bool { @start <= address < @end }
+
+pub fn Span.contains(self, other: Span) -> Bool { @start <= other.start and other.end <= @end }
+
+pub fn Span.overlaps(self, other: Span) -> Bool {
+  claim result == any address: i128 { @has(address) and other.has(address) }
+
+  first = max(@start, other.start)
+  @has(first) and other.has(first)
+}
+
+pub spec fn covers(spans: [Span], address: i128) -> Bool { any span in spans { span.has(address) } }
+
+// Returns the parts of `whole` that none of `taken` covers, lowest first. The spans in `taken` may
+// be in any order, overlap each other, or lie outside `whole`.
+pub fn uncovered(whole: Span, taken: [Span]) -> List<Span> {
+  claim every address: i128 {
+    covers(result, address) == (whole.has(address) and not covers(taken, address))
+  }
+
+  inside = taken.filter(span => span.overlaps(whole)).sorted_by(span => span.start)
+  var parts = List<Span>(), next = whole.start
+  for at, span in inside {
+    invariant whole.start <= next
+    invariant every done in inside[..at] { done.end <= next }
+    invariant every address: i128 {
+      covers(parts, address)
+        == (whole.has(address) and address < next and not covers(inside, address))
+    }
+
+    if next < span.start { parts.push(Span { start: next, end: span.start }) }
+    next = max(next, span.end)
+  }
+
+  if next < whole.end { parts.push(Span { start: next, end: whole.end }) }
+  parts
+}
+
+// Counts the bytes that lie in at least one of the spans.
+pub fn covered_size(spans: [Span]) -> i128 {
+  end = spans.map(span => span.end).max() else return 0
+  end - uncovered(Span { start: 0, end }, spans).sum(part => part.size())
+}
