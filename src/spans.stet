@@ -22,7 +22,9 @@ pub fn Span.overlaps(self, other: Span) -> Bool {
   @has(first) and other.has(first)
 }
 
-pub spec fn covers(spans: [Span], address: i128) -> Bool { any span in spans { span.has(address) } }
+pub spec fn covers(spans: [Span], address: i128) -> Bool {
+  any span in spans { span.has(address) }
+}
 
 // Returns the parts of `whole` that none of `taken` covers, lowest first. The spans in `taken` may
 // be in any order, overlap each other, or lie outside `whole`.

@@ -1,0 +1,74 @@
+// A plan that is safe to use. The search only proposes addresses, and this module decides.
+import ./problem { Buffer, Problem }
+import ./spans { Span, covers }
+
+// `starts` has an address for each of the problem's buffers, in the same order.
+pub type Plan { pub readonly problem: Problem, pub readonly starts: List<u64> }
+  claim is_safe(@problem, @starts)
+
+spec fn is_safe(problem: Problem, starts: [u64]) -> Bool {
+  starts.size == problem.buffers.size and every i, buffer in problem.buffers {
+    sits_well(problem, buffer, starts[i])
+      and every j in 0..i { are_apart(buffer, starts[i], problem.buffers[j], starts[j]) }
+  }
+}
+
+spec fn sits_well(problem: Problem, buffer: Buffer, start: u64) -> Bool {
+  start % buffer.alignment == 0
+    and problem.region.span.start <= start
+    and start + buffer.size <= problem.region.span.end
+    and every span in problem.fixed { not span.overlaps(Span.at(start, buffer.size)) }
+}
+
+spec fn are_apart(a: Buffer, a_start: u64, b: Buffer, b_start: u64) -> Bool {
+  a_start + a.size <= b_start or b_start + b.size <= a_start or not a.is_live_with(b)
+}
+
+// Returns none if the addresses break any rule.
+pub fn Plan.checked(problem: Problem, starts: [u64]) -> Plan? {
+  claim (result is not none) == is_safe(problem, starts)
+  claim if result is some(plan) { plan.problem == problem and plan.starts == starts }
+
+  if starts.size != problem.buffers.size { return none }
+  for i, buffer in problem.buffers {
+    span = Span.at(starts[i], buffer.size)
+    if starts[i] % buffer.alignment != 0 or not problem.region.span.contains(span) { return none }
+    if problem.fixed.any(fixed => fixed.overlaps(span)) { return none }
+    for j in 0..i {
+      other = problem.buffers[j]
+      if span.overlaps(Span.at(starts[j], other.size)) and buffer.is_live_with(other) {
+        return none
+      }
+    }
+  }
+
+  Plan { problem, starts: copy starts }
+}
+
+pub fn Plan.span_of(self, index: Size) -> Span {
+  require index < @starts.size
+
+  Span.at(@starts[index], @problem.buffers[index].size)
+}
+
+// The harm that a plan must never do, told from the memory's side: in any mode, a byte that a live
+// buffer uses is in the region, and belongs to nothing else.
+pub proof fn a_byte_has_one_owner(plan: Plan, mode: Text, address: i128, owner: Size, other: Size) {
+  require owner < plan.starts.size, other < plan.starts.size
+  require plan.problem.buffers[owner].is_live_in(mode), plan.span_of(owner).has(address)
+  claim plan.problem.region.span.has(address) and not covers(plan.problem.fixed, address)
+  claim if plan.problem.buffers[other].is_live_in(mode) and plan.span_of(other).has(address) {
+    other == owner
+  }
+}
+
+pub fn Plan.spans(self) -> List<Span> { List.filled_by(@starts.size, index => @span_of(index)) }
+
+// How many fewer bytes the buffers take than they would with no sharing.
+pub fn Plan.bytes_saved(self) -> i128 {
+  @problem.buffers.sum(buffer => i128(buffer.size)) - spans.covered_size(@spans())
+}
+
+pub fn Plan.free_spans(self) -> List<Span> {
+  spans.uncovered(@problem.region.span, @problem.fixed + @spans())
+}
