@@ -12,3 +12,14 @@ pub fn buffer(size: BufferSize, modes: Str, alignment: Alignment = 1) -> Buffer 
 pub fn problem_in(span: Span, buffers: [Buffer], fixed: [Span] = []) -> Problem {
   Problem { region: Region { name: "RAM", span }, fixed: copy fixed, buffers: copy buffers }
 }
+
+// A generated buffer. Its ranges are small, so that buffers often compete for a place.
+pub type SmallSize = u64 where 1 <= it <= 8
+pub type SmallAlignment = u64 where it == 1 or it == 2 or it == 4 or it == 8
+pub type Mode = boot | run | update | sleep
+pub type FewModes = List<Mode> where it.size <= 3
+pub data Sketch { size: SmallSize, alignment: SmallAlignment, modes: FewModes }
+
+pub fn buffers_of(sketches: [Sketch]) -> List<Buffer> {
+  sketches.map(one => buffer(one.size, one.modes.map(mode => mode.name).join(" "), one.alignment))
+}
