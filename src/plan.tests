@@ -26,7 +26,3 @@ test "one common mode is enough to keep two buffers apart" {
   expect Plan.checked(both, [0, 7]) is none
   expect Plan.checked(both, [0, 8]) is not none
 }
-
-test "a mode needs its own buffers, those that are always live, and the fixed bytes" {
-  expect radio().need_in("send") == 14 and radio().need_in("sleep") == 6
-}

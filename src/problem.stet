@@ -18,6 +18,7 @@ pub data Buffer {
 
 pub data Problem {
   region: Region,
+  modes: Modes,       // All of the firmware's modes. It's in just one at a time.
   fixed: List<Span>,  // These bytes are live always, and stay where they are.
   buffers: List<Buffer>,
 }
@@ -44,8 +45,21 @@ pub fn Problem.fixed_size(self) -> i128 {
   @region.span.size() - @free_spans().sum(span => span.size())
 }
 
-// The bytes that are live in a mode, with no padding. No plan can use fewer.
+// The bytes that a mode's buffers need, with no padding. No plan can give them fewer.
 pub fn Problem.need_in(self, mode: Str) -> i128 {
-  @fixed_size()
-    + @buffers.sum(buffer => if buffer.is_live_in(mode) { i128(buffer.size) } else { 0 })
+  @buffers.sum(buffer => if buffer.is_live_in(mode) { i128(buffer.size) } else { 0 })
+}
+
+// Returns the mode that needs the most memory. The first one wins a tie.
+pub fn Problem.busiest_mode(self) -> Text {
+  claim @modes.has(result)
+  claim every mode in @modes { @need_in(mode) <= @need_in(result) }
+
+  var busiest = @modes[0], most = @need_in(busiest)
+  for mode in @modes {
+    need = @need_in(mode)
+    if need > most { (busiest, most) = (mode, need) }
+  }
+
+  busiest
 }

@@ -10,7 +10,8 @@ pub fn buffer(size: BufferSize, modes: Str, alignment: Alignment = 1) -> Buffer 
 }
 
 pub fn problem_in(span: Span, buffers: [Buffer], fixed: [Span] = []) -> Problem {
-  Problem { region: Region { name: "RAM", span }, fixed: copy fixed, buffers: copy buffers }
+  modes = Mode.all.map(mode => copy mode.name)
+  Problem { region: Region { name: "RAM", span }, modes, fixed: copy fixed, buffers: copy buffers }
 }
 
 // A generated buffer. Its ranges are small, so that buffers often compete for a place.
