@@ -1,0 +1,107 @@
+import ./samples { Mode, Sketch, buffer, buffers_of, problem_in }
+
+fn saving(outcome: Outcome) -> i128? {
+  :fits(plan) = outcome else return none
+  plan.bytes_saved()
+}
+
+test "nothing to place always fits" {
+  expect saving(best_plan(problem_in(Span.at(0, 8), [], fixed: [Span.at(0, 8)]))) == 0
+}
+
+test "a region with no free byte is over by all that the busiest mode needs" {
+  buffers = [buffer(5, "run"), buffer(3, "boot")]
+  expect best_plan(problem_in(Span.at(0, 8), buffers, fixed: [Span.at(0, 8)])) is :over(5)
+}
+
+test "buffers share, even if each could have a gap to itself" {
+  buffers = [buffer(10, "run"), buffer(4, "boot")]
+  expect saving(best_plan(problem_in(Span.at(0, 15), buffers, fixed: [Span.at(4, 1)]))) == 4
+}
+
+test "a near miss below the stack is reported as one" {
+  buffers = [buffer(4096, "run"), buffer(4100, "run")]
+  fixed = [Span.at(8192, 4), Span.at(8200, 1024)]
+  expect best_plan(problem_in(Span.at(0, 9224), buffers, fixed)) is :over(4)
+}
+
+test "three buffers that meet in pairs need more than any one mode does" {
+  buffers = [buffer(4, "boot run"), buffer(4, "run update"), buffer(4, "update boot")]
+  expect best_plan(problem_in(Span.at(0, 8), buffers)) is :over(4)
+}
+
+test "the top of a 64-bit address space can be filled, but not passed" {
+  top = Span.at(u64.max_value() - 15, 16)
+  expect saving(best_plan(problem_in(top, [buffer(16, "run", alignment: 16)]))) == 0
+  expect best_plan(problem_in(top, [buffer(u64.max_value(), "", alignment: 1 << 63)])) is :over(_)
+}
+
+// The model tries every address for every buffer, and marks the bytes that each mode has taken.
+fn can_fit(sketches: [Sketch], free: [Int], taken: [(Mode, Int)]) -> Bool {
+  sketch = sketches.first() else return true
+  modes = Mode.all.filter(mode => sketch.modes.is_empty() or sketch.modes.has(mode))
+  for start in free {
+    bytes = List.filled_by(Int(sketch.size), offset => start + offset)
+    if start % Int(sketch.alignment) != 0 or not bytes.all(byte => free.has(byte)) { continue }
+    wanted = modes.flat_map(mode => bytes.map(byte => (mode, byte)))
+    if wanted.any(cell => taken.has(cell)) { continue }
+    if can_fit(sketches[1..], free, wanted + taken) { return true }
+  }
+
+  false
+}
+
+type FewSketches = List<Sketch> where it.size <= 4
+type Offset = Int where 3 <= it < 19
+
+fn bytes_in(start: Int, end: Int) -> List<Int> { List.filled_by(end - start, i => start + i) }
+
+test "a few buffers fit exactly when the model says that they can" (
+  sketches: FewSketches,
+  a: Offset,
+  b: Offset,
+) {
+  problem = problem_in(Span.at(3, 16), buffers_of(sketches), [Span.at(a, 1), Span.at(b, 1)])
+  free = bytes_in(3, 19).filter(byte => byte != a and byte != b)
+  expect (best_plan(problem) is :fits(_)) == can_fit(sketches, free, [])
+}
+
+test "a few buffers are over by the least that would make them fit" (sketches: FewSketches) {
+  problem = problem_in(Span.at(0, 9), buffers_of(sketches), [Span.at(3, 1)])
+  :over(over) = best_plan(problem) else return
+  expect can_fit(sketches, [0, 1, 2] + bytes_in(4, 9 + Int(over)), [])
+  expect not can_fit(sketches, [0, 1, 2] + bytes_in(4, 8 + Int(over)), [])
+}
+
+// Cuts each of several blocks into buffers in a different way for each group of modes, so that a
+// fit with no byte to spare is known to exist. Returns the buffers at their places in that fit.
+fn perfect_fit(seed: Int, block_count: Int) -> List<Buffer> {
+  groupings = ["boot,run update sleep", "boot run,update,sleep", "run,sleep boot,update"]
+  var rng = random.new(seed), buffers = List<Buffer>()
+  for block in 0..block_count {
+    for modes in groupings[rng.below(3)].split(',') {
+      cut = u64(4 * (1 + rng.below(63)))
+      start = u64(block * 256)
+      buffers.push(Buffer { ..buffer(cut, modes, 4), old_start: start })
+      buffers.push(Buffer { ..buffer(256 - cut, modes, 4), old_start: start + cut })
+    }
+  }
+
+  rng.shuffle(edit buffers)
+  buffers
+}
+
+test "a layout that already works is found again, however tight it is" {
+  walls = List.filled_by(20, block => Span.at(block * 512 + 256, 256))
+  buffers = perfect_fit(each(0..5), 20).map(one => {
+    start = one.old_start else panic("each has a place")
+    Buffer { ..one, old_start: start + start / 256 * 256 }
+  })
+
+  expect best_plan(problem_in(Span.at(0, 20 * 512), buffers, walls)) is :fits(_)
+}
+
+test "a tight fit of dozens of new buffers is found" {
+  buffers = perfect_fit(each(0..60), 8).map(one => Buffer { ..one, old_start: none })
+  expect best_plan(problem_in(Span.at(0, 8 * 256), buffers)) is :fits(_)
+}
