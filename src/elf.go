@@ -1,0 +1,110 @@
+// The Go side of elf.stet. stet adds its types and a main function to this package.
+package main
+
+import (
+	"bytes"
+	"debug/elf"
+	"errors"
+	"fmt"
+	"io"
+	"strings"
+)
+
+func Read(file []byte) (firmware Firmware, err error) {
+	// debug/elf's documentation warns that a malformed file can make it panic.
+	defer func() {
+		if cause := recover(); cause != nil {
+			err = fmt.Errorf("debug/elf gave up: %v", cause)
+		}
+	}()
+
+	if !bytes.HasPrefix(file, []byte(elf.ELFMAG)) {
+		return Firmware{}, errors.New("it isn't an ELF file")
+	}
+	parsed, err := elf.NewFile(bytes.NewReader(file))
+	if err != nil {
+		return Firmware{}, explain(err)
+	}
+	symbols, err := dataSymbols(parsed)
+	if err != nil {
+		return Firmware{}, explain(err)
+	}
+	return Firmware{
+		IsLinked:   parsed.Type == elf.ET_EXEC || parsed.Type == elf.ET_DYN,
+		Sections:   sectionsInMemory(parsed),
+		Symbols:    symbols,
+		LoadImages: loadImages(parsed),
+	}, nil
+}
+
+func explain(err error) error {
+	switch {
+	case errors.Is(err, elf.ErrNoSymbols):
+		return errors.New("it has no symbols, so use the file from before it was stripped")
+	case errors.Is(err, io.EOF), errors.Is(err, io.ErrUnexpectedEOF):
+		return errors.New("it's cut short")
+	}
+	return fmt.Errorf("it's damaged: %s", asText(err.Error()))
+}
+
+func sectionsInMemory(file *elf.File) (sections []Section) {
+	for index, section := range file.Sections {
+		if section.Flags&elf.SHF_ALLOC != 0 {
+			sections = append(sections, Section{
+				Index:       uint32(index),
+				Name:        asText(section.Name),
+				Address:     section.Addr,
+				Size:        section.Size,
+				IsWritable:  section.Flags&elf.SHF_WRITE != 0,
+				HasContents: section.Type != elf.SHT_NOBITS,
+			})
+		}
+	}
+	return sections
+}
+
+func dataSymbols(file *elf.File) (symbols []Symbol, err error) {
+	all, err := file.Symbols()
+	if err != nil {
+		return nil, err
+	}
+	for _, symbol := range all {
+		// The value of a Thumb function or a thread-local variable isn't its address.
+		kind := elf.ST_TYPE(symbol.Info)
+		isData := kind == elf.STT_OBJECT || kind == elf.STT_NOTYPE || kind == elf.STT_COMMON
+		if !isData || symbol.Section == elf.SHN_UNDEF {
+			continue
+		}
+
+		var section *uint32
+		if symbol.Section < elf.SHN_LORESERVE {
+			index := uint32(symbol.Section)
+			if int(index) >= len(file.Sections) {
+				return nil, fmt.Errorf("the section of %q doesn't exist", symbol.Name)
+			}
+			if file.Sections[index].Flags&elf.SHF_ALLOC == 0 {
+				continue
+			}
+			section = &index
+		}
+		symbols = append(symbols, Symbol{
+			Name:    asText(symbol.Name),
+			Address: symbol.Value,
+			Size:    symbol.Size,
+			Section: section,
+		})
+	}
+	return symbols, nil
+}
+
+func loadImages(file *elf.File) (images []LoadImage) {
+	for _, segment := range file.Progs {
+		if segment.Type == elf.PT_LOAD && segment.Paddr != segment.Vaddr {
+			images = append(images, LoadImage{Address: segment.Paddr, Size: segment.Filesz})
+		}
+	}
+	return images
+}
+
+// A name in an ELF file can be any bytes, but Stet's Text has to be UTF-8.
+func asText(name string) string { return strings.ToValidUTF8(name, "\uFFFD") }

@@ -1,0 +1,30 @@
+// Reads an ELF file with Go's debug/elf. elf.go answers the port, in a sandbox that gets the file's
+// bytes and none of the user's folders. It only translates, and decides nothing.
+import glue
+
+// A section that takes up memory when the firmware runs.
+pub data Section {
+  index: u32,  // Its number in the file, by which symbols refer to it.
+  name: Text,
+  address: u64,
+  size: u64,
+  is_writable: Bool,
+  has_contents: Bool,  // The file gives its bytes, as it does for .data and doesn't for .bss.
+}
+
+// A symbol that names data at an address. Code is known only by its sections.
+pub data Symbol { name: Text, address: u64, size: u64, section: u32? }
+
+// Bytes that are loaded at one address, and copied to another when the firmware starts.
+pub data LoadImage { address: u64, size: u64 }
+
+pub data Firmware {
+  is_linked: Bool,
+  sections: List<Section>,
+  symbols: List<Symbol>,
+  load_images: List<LoadImage>,
+}
+
+pub port Elf {
+  read(file: [u8]) readonly -> Firmware fails glue.LibraryError
+}
