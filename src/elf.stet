@@ -1,6 +1,7 @@
 // Reads an ELF file with Go's debug/elf. elf.go answers the port, in a sandbox that gets the file's
 // bytes and none of the user's folders. It only translates, and decides nothing.
 import glue
+import ./spans { Span }
 
 // A section that takes up memory when the firmware runs.
 pub data Section {
@@ -27,4 +28,12 @@ pub data Firmware {
 
 pub port Elf {
   read(file: [u8]) readonly -> Firmware fails glue.LibraryError
+}
+
+pub fn Section.span(self) -> Span { Span.at(@address, @size) }
+pub fn Symbol.span(self) -> Span { Span.at(@address, @size) }
+pub fn LoadImage.span(self) -> Span { Span.at(@address, @size) }
+
+pub fn Firmware.section_of(self, symbol: Symbol) -> read Section? {
+  @sections.first_where(section => symbol.section == section.index)
 }

@@ -1,5 +1,5 @@
 // Reads the developer's note of regions, modes and buffers. README.md describes its lines.
-import ./problem { Alignment, BufferSize, Liveness, Modes, Region }
+import ./problem { Alignment, Buffer, BufferSize, Liveness, Modes, Region }
 import ./spans { Span }
 
 pub type Source =
@@ -19,6 +19,12 @@ pub data Note { regions: List<Region>, modes: Modes, entries: List<Entry> }
 
 // Something that's wrong with the note, or that doesn't match the firmware.
 pub data Mistake { line: Int?, message: Text }
+
+pub fn Entry.mistake(self, take message: Text) -> Mistake { Mistake { line: @line, message } }
+
+pub fn Entry.buffer(self, size: BufferSize, old_start: u64?) -> Buffer {
+  Buffer { name: @name, size, alignment: @alignment, liveness: @liveness, old_start }
+}
 
 type Line { number: Int, keyword: Str, operands: List<Str> }
 

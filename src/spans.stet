@@ -22,6 +22,20 @@ pub fn Span.overlaps(self, other: Span) -> Bool {
   @has(first) and other.has(first)
 }
 
+// Shows the first byte and the last, as a datasheet does.
+pub fn Span.range_text(self) -> Text {
+  require @start < @end
+
+  "{address_text(@start)}-{address_text(@end - 1)}"
+}
+
+pub fn address_text(address: i128) -> Text {
+  require address >= 0
+
+  (high, low) = (Int(address >> 32), Int(address & 0xffff_ffff))
+  if high == 0 { "0x{low.hex(8)}" } else { "0x{high.hex(8)}{low.hex(8)}" }
+}
+
 pub spec fn covers(spans: [Span], address: i128) -> Bool {
   any span in spans { span.has(address) }
 }

@@ -40,3 +40,7 @@ test "a span may end past the last 64-bit address" {
   top = Span.at(u64.max_value(), u64.max_value())
   expect covered_size([top, Span.at(0, 1)]) == i128(u64.max_value()) + 1
 }
+
+test "an address has 8 digits, or more if it needs them" {
+  expect Span.at(0xffff_fff0, 17).range_text() == "0xfffffff0-0x0000000100000000"
+}
