@@ -43,10 +43,10 @@ pub fn parse(text: Str) -> Note {
   }
 
   if regions.is_empty() {
-    fail Mistake { line: none, message: "there's no region line" }
+    fail Mistake { line: none, message: "the note has no region line" }
   }
 
-  modes = Modes.of(names) else fail Mistake { line: none, message: "there's no modes line" }
+  modes = Modes.of(names) else fail Mistake { line: none, message: "the note has no modes line" }
 
   var entries = List<Entry>()
   for line in lines {

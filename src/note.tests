@@ -73,6 +73,6 @@ test "a slip is reported with its line" {
 }
 
 test "a note needs a region and a mode" {
-  expect refusal("") == Mistake { line: none, message: "there's no region line" }
-  expect refusal("region RAM 0 1") == Mistake { line: none, message: "there's no modes line" }
+  expect refusal("") == Mistake { line: none, message: "the note has no region line" }
+  expect refusal("region RAM 0 1") == Mistake { line: none, message: "the note has no modes line" }
 }

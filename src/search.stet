@@ -15,9 +15,30 @@ const max_rounds = 30_000
 const max_steps = 400_000_000
 
 // `over` is how many bytes the best plan runs past the end of the largest free span.
-pub type Outcome = fits(Plan) | over(i128)
+type Outcome = fits(Plan) | over(i128)
 
-pub fn best_plan(problem: Problem) -> Outcome {
+pub data Miss { problem: Problem, over: i128 }
+pub type Verdict = fits(List<Plan>) | no_fit(List<Miss>)
+
+// If one region has no fit then no plan is given, because another region's plan may use the bytes
+// of a buffer that was to move there.
+pub fn plan_regions(problems: [Problem]) -> Verdict {
+  claim if result is :fits(plans) {
+    plans.size == problems.size and every i, plan in plans { plan.problem == problems[i] }
+  }
+
+  var plans = List<Plan>(), misses = List<Miss>()
+  for problem in problems {
+    match best_plan(problem) {
+      :fits(plan) => plans.push(plan)
+      :over(over) => misses.push(Miss { problem, over })
+    }
+  }
+
+  if misses.is_empty() { :fits(plans) } else { :no_fit(misses) }
+}
+
+fn best_plan(problem: Problem) -> Outcome {
   claim if result is :fits(plan) { plan.problem == problem }
   claim if result is :over(bytes) { bytes > 0 }
 

@@ -1,0 +1,127 @@
+// Words the outcome for the developer.
+import printf
+import unicode
+import ./plan { Plan }
+import ./problem { Liveness, Problem }
+import ./search { Verdict }
+import ./spans { address_text }
+
+// A longer list of names would bury the table.
+const max_names = 3
+
+pub fn text(verdict: Verdict) -> Text {
+  sections = match verdict {
+    :fits(plans) => plans.map(plan => plan_section(plan))
+      + ["Everything fits. Sharing saves {bytes(plans.sum(plan => plan.bytes_saved()))}.\n"]
+    :no_fit(misses) => misses.map(miss => miss_section(miss.problem, miss.over))
+      + ["No fit was found, so no addresses are proposed.\n"]
+  }
+
+  // Names come from the user's files, and may hold anything.
+  sections.join("\n").split('\n').map(line => printf.replace_control_chars(line)).join("\n")
+}
+
+fn plan_section(plan: Plan) -> Text {
+  if plan.problem.buffers.is_empty() {
+    return heading(plan.problem) + "  It has no buffers to place.\n"
+  }
+
+  room = match plan.free_spans().max_by(span => span.size()) {
+    some(span) => "The largest free span is {bytes(span.size())}, at {address_text(span.start)}."
+    none => "No byte is left free."
+  }
+
+  summary = "Sharing saves {bytes(plan.bytes_saved())}. {room}\n"
+  heading(plan.problem) + indented([buffer_table(plan), mode_table(plan.problem), summary])
+}
+
+fn miss_section(problem: Problem, over: i128) -> Text {
+  mode = problem.busiest_mode()
+  excess = -spare_in(problem, mode)
+  outlook = if excess > 0 {
+    "That's {bytes(excess)} more than {problem.region.name} has, so no plan can fit."
+  } else {
+    "Each mode's total would fit, but not around the fixed bytes, alignments and other modes."
+  }
+
+  summary = """
+    The best plan is {bytes(over)} over: the largest free span would have to be that much longer.
+    Mode {mode} needs the most memory, {bytes(total_in(problem, mode))}.
+    {outlook}
+    """
+
+  heading(problem) + indented([mode_table(problem), summary])
+}
+
+fn heading(problem: Problem) -> Text {
+  region = problem.region
+  sizes = "{bytes(region.span.size())}, with {count(problem.fixed_size())} fixed"
+  "{region.name} {region.span.range_text()}: {sizes}\n"
+}
+
+fn buffer_table(plan: Plan) -> Text {
+  buffers = plan.problem.buffers
+  placed = plan.spans()
+  by_address = List.filled_by(buffers.size, index => index).sorted_by(index => plan.starts[index])
+  var rows: List<List<Text>> = [
+    ["buffer", "address", "size", "align", "was", "live", "shares with"],
+  ]
+  for index in by_address {
+    buffer = buffers[index]
+    sharers = by_address.filter(other => other != index and placed[other].overlaps(placed[index]))
+    var names = sharers.first_items(max_names).map(other => buffers[other].name).join(", ")
+    if sharers.size > max_names { names.add(" and {sharers.size - max_names} more") }
+    rows.push([
+      buffer.name,
+      address_text(plan.starts[index]),
+      count(buffer.size),
+      count(buffer.alignment),
+      if buffer.old_start is some(start) { address_text(start) } else { "new" },
+      liveness_text(buffer.liveness),
+      if sharers.is_empty() { "-" } else { names },
+    ])
+  }
+
+  unicode.format_table(rows, [:left, :left, :right, :right])
+}
+
+fn liveness_text(liveness: Liveness) -> Text {
+  match liveness {
+    :always => "always"
+    :during(modes) => modes.join(",")
+  }
+}
+
+fn total_in(problem: Problem, mode: Str) -> i128 { problem.fixed_size() + problem.need_in(mode) }
+
+fn spare_in(problem: Problem, mode: Str) -> i128 {
+  problem.region.span.size() - total_in(problem, mode)
+}
+
+fn mode_table(problem: Problem) -> Text {
+  var rows: List<List<Text>> = [["mode", "buffers", "with fixed", "spare"]]
+  for mode in problem.modes {
+    figures = [problem.need_in(mode), total_in(problem, mode), spare_in(problem, mode)]
+    rows.push([mode] + figures.map(figure => count(figure)))
+  }
+
+  unicode.format_table(rows, [:left, :right, :right, :right])
+}
+
+// Puts a blank line before each paragraph.
+fn indented(paragraphs: [Text]) -> Text {
+  paragraphs.map(paragraph => "\n" + paragraph.lines().map(line => "  {line}\n").join("")).join("")
+}
+
+fn bytes(number: i128) -> Text {
+  if number == 1 { "1 byte" } else { "{count(number)} bytes" }
+}
+
+// This is Int.with_commas, for an i128.
+fn count(number: i128) -> Text {
+  if number.abs() < 1000 { return "{number}" }
+  "{count(number / 1000)},{Int(number.abs() % 1000).zero_pad(3)}"
+}
+
+expect [count(0), count(-999), count(-1_002), count(i128(1) << 64)]
+  == ["0", "-999", "-1,002", "18,446,744,073,709,551,616"]
