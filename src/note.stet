@@ -15,7 +15,19 @@ pub data Entry {
   region: Region?,
 }
 
-pub data Note { regions: List<Region>, modes: Modes, entries: List<Entry> }
+// Memory that's in use although the ELF file doesn't show it, such as a stack.
+pub data Reservation { name: Text, span: Span }
+
+// Bytes of a section that the developer knows to hold nothing.
+pub data Padding { line: Int, span: Span }
+
+pub data Note {
+  regions: List<Region>,
+  modes: Modes,
+  entries: List<Entry>,
+  reservations: List<Reservation>,
+  paddings: List<Padding>,
+}
 
 // Something that's wrong with the note, or that doesn't match the firmware.
 pub data Mistake { line: Int?, message: Text }
@@ -37,8 +49,8 @@ pub fn parse(text: Str) -> Note {
     match line.keyword {
       "region" => regions.push(line.region(regions))
       "modes" => line.add_modes(edit names)
-      "buffer" | "new" => {}
-      else => fail line.mistake("expected region, modes, buffer or new, but found {line.keyword}")
+      "buffer" | "new" | "reserve" | "padding" => {}
+      else => fail line.mistake("a line can't begin with {line.keyword}")
     }
   }
 
@@ -48,12 +60,17 @@ pub fn parse(text: Str) -> Note {
 
   modes = Modes.of(names) else fail Mistake { line: none, message: "the note has no modes line" }
 
-  var entries = List<Entry>()
+  var entries = List<Entry>(), reservations = List<Reservation>(), paddings = List<Padding>()
   for line in lines {
-    if line.keyword is "buffer" | "new" { entries.push(line.entry(regions, modes)) }
+    match line.keyword {
+      "buffer" | "new" => entries.push(line.entry(regions, modes))
+      "reserve" => reservations.push(line.reservation(regions))
+      "padding" => paddings.push(line.padding(regions))
+      else => {}
+    }
   }
 
-  Note { regions, modes, entries }
+  Note { regions, modes, entries, reservations, paddings }
 }
 
 fn lines_of(text: Str) -> List<Line> {
@@ -87,6 +104,23 @@ fn Line.add_modes(self, edit modes: List<Text>) {
     if modes.has(name) { fail @mistake("there's already a mode named {name}") }
     modes.push(name)
   }
+}
+
+fn Line.reservation(self, regions: [Region]) -> Reservation {
+  [name, start, size] = @operands else fail @mistake("expected reserve NAME START SIZE")
+  Reservation { name, span: @span_inside(regions, start, size) }
+}
+
+fn Line.padding(self, regions: [Region]) -> Padding {
+  [start, size] = @operands else fail @mistake("expected padding START SIZE")
+  Padding { line: @number, span: @span_inside(regions, start, size) }
+}
+
+// A mistyped address would otherwise leave the memory that was meant unprotected.
+fn Line.span_inside(self, regions: [Region], start: Str, size: Str) -> Span {
+  span = @span(start, size)
+  outside = spans.uncovered(span, regions.map(region => region.span)).first() else return span
+  fail @mistake("{outside.range_text()} is in no region")
 }
 
 fn Line.entry(self, regions: [Region], modes: [Text]) -> Entry {

@@ -5,7 +5,7 @@ fn refusal(text: Str) -> Mistake? {
   none
 }
 
-test "every kind of line is read, in any order" {
+test "buffers, regions and modes are read, in any order" {
   note = parse(
     "\u{feff}new fft in RAM live update,boot size 1K align 0x20 # Soon.\r\n\n"
       + "buffer rx@0x2100 align 4\n{preamble}"
@@ -44,11 +44,14 @@ test "numbers that are unclear or too large are refused" {
 }
 
 table Slip       | line: Str                              | message: Str {
-  keyword        | "bufer rx"                             | "expected region, modes, buffer or new, but found bufer"
+  keyword        | "bufer rx"                             | "a line can't begin with bufer"
   short_region   | "region CCM 0"                         | "expected region NAME START SIZE"
   same_region    | "region RAM 0 1"                       | "there's already a region named RAM"
   overlap        | "region CCM 0x2fff 1"                  | "CCM overlaps RAM"
   too_high       | "region CCM 0xffffffffffffffff 2"      | "it ends past the last 64-bit address"
+  short_reserve  | "reserve 0x2000 4"                     | "expected reserve NAME START SIZE"
+  stray_reserve  | "reserve stack 0x2ff0 32"              | "0x00003000-0x0000300f is in no region"
+  short_padding  | "padding 0x2000"                       | "expected padding START SIZE"
   no_modes       | "modes"                                | "expected modes NAME..."
   same_mode      | "modes run"                            | "there's already a mode named run"
   always_mode    | "modes always"                         | "a mode can't be named always"

@@ -1,49 +1,87 @@
 // Checks the note against the firmware, and works out what has to be planned in each region.
-import ./elf { Firmware, Symbol }
-import ./note { Entry, Mistake, Note }
+import ./elf { Firmware, Section, Symbol }
+import ./note { Entry, Mistake, Note, Padding }
 import ./problem { Buffer, BufferSize, Problem, Region }
-import ./spans { Span, address_text }
+import ./spans { Span, address_text, covers }
 
 // A buffer of the note, with its region and, unless it's new, its symbol.
 pub data Located { buffer: Buffer, region: Region, symbol: Symbol? }
 
-pub data Survey {
-  modes: problem.Modes,
-  regions: List<Region>,
-  located: List<Located>,
+pub type Survey {
+  pub readonly firmware: Firmware,
+  pub readonly note: Note,
+  pub readonly located: List<Located>,
   fixed: List<Span>,
+}
+  claim every address: i128 {
+    covers(@fixed, address) == is_undescribed(@firmware, @note, symbols_of(@located), address)
+  }
+
+// Whether a byte is in use by something other than the described symbols. A section's bytes count
+// even where no symbol names them, since they may be a stack or a stripped variable.
+spec fn is_undescribed(firmware: Firmware, note: Note, described: [Symbol], address: i128) -> Bool {
+  (any reservation in note.reservations { reservation.span.has(address) })
+    or (any image in firmware.load_images { image.span().has(address) })
+    or (any symbol in firmware.symbols { symbol.span().has(address) and not described.has(symbol) })
+    or (any section in firmware.sections { is_left_in(section, note, described, address) })
+}
+
+spec fn is_left_in(section: Section, note: Note, described: [Symbol], address: i128) -> Bool {
+  section.span().has(address)
+    and not (any symbol in described {
+      symbol.section == section.index and symbol.span().has(address)
+    })
+    and not (any padding in note.paddings { padding.span.has(address) })
 }
 
 pub fn Survey.new(firmware: Firmware, note: Note) -> Survey {
+  claim if succeeds { result.firmware == firmware and result.note == note }
+
   if not firmware.is_linked {
     fail Mistake { line: none, message: "the ELF file isn't linked, so it has no addresses yet" }
   }
 
   check_bounds(firmware, note.regions)
+  for padding in note.paddings { check_padding(padding, firmware) }
   located = locate_all(firmware, note)
-  fixed = fixed_spans(firmware, Set.of(located.filter_map(one => one.symbol)))
-  Survey { modes: note.modes, regions: note.regions, located, fixed }
+  Survey { firmware, note, located, fixed: fixed_spans(firmware, note, symbols_of(located)) }
 }
 
 pub fn Survey.problem_in(self, region: Region) -> Problem {
+  claim every address: i128 {
+    covers(result.fixed, address) == is_undescribed(@firmware, @note, symbols_of(@located), address)
+  }
+
   buffers = @located.filter(one => one.region == region).map(one => one.buffer)
-  Problem { region, modes: @modes, fixed: @fixed, buffers }
+  Problem { region, modes: @note.modes, fixed: @fixed, buffers }
 }
 
-// Returns all that the firmware holds in memory, apart from the described symbols. A section's
-// bytes count even where no symbol names them, since they may be a stack or a stripped variable.
-fn fixed_spans(firmware: Firmware, described: Set<Symbol>) -> List<Span> {
-  var fixed = firmware.load_images.map(image => image.span())
-  for symbol in firmware.symbols {
-    if not described.has(symbol) { fixed.push(symbol.span()) }
+fn symbols_of(located: [Located]) -> List<Symbol> { located.filter_map(one => one.symbol) }
+
+fn fixed_spans(firmware: Firmware, note: Note, described: [Symbol]) -> List<Span> {
+  claim every address: i128 {
+    covers(result, address) == is_undescribed(firmware, note, described, address)
   }
 
-  for section in firmware.sections {
-    movable = described.filter(symbol => symbol.section == section.index)
-    fixed.append(spans.uncovered(section.span(), movable.map(symbol => symbol.span())))
+  movable = Set.of(described)
+  note.reservations.map(reservation => reservation.span)
+    + firmware.load_images.map(image => image.span())
+    + firmware.symbols.filter(symbol => not movable.has(symbol)).map(symbol => symbol.span())
+    + firmware.sections.flat_map(section => spans_left_in(section, note, described))
+}
+
+fn spans_left_in(section: Section, note: Note, described: [Symbol]) -> List<Span> {
+  claim every address: i128 {
+    covers(result, address) == is_left_in(section, note, described, address)
   }
 
-  fixed
+  buffers = described.filter(symbol => symbol.section == section.index).map(symbol => symbol.span())
+  spans.uncovered(section.span(), buffers + note.paddings.map(padding => padding.span))
+}
+
+fn check_padding(padding: Padding, firmware: Firmware) {
+  owner = firmware.symbols.first_where(symbol => symbol.span().overlaps(padding.span)) else return
+  fail Mistake { line: padding.line, message: "{owner.name} is there, so it isn't padding" }
 }
 
 // Something that is only partly inside the regions shows that they're wrong for this firmware.

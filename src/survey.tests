@@ -5,7 +5,7 @@ const preamble = "region RAM 0x2000 4K\nmodes run update\n"
 
 fn first_problem(firmware: Firmware, lines: Str) -> Problem {
   survey = Survey(firmware, note.parse(preamble + lines))
-  survey.problem_in(survey.regions[0])
+  survey.problem_in(survey.note.regions[0])
 }
 
 fn radio_with(extra: Symbol) -> Firmware {
@@ -45,12 +45,25 @@ test "a buffer's bytes stay fixed where something else has them too" {
   expect first_problem(firmware, "buffer rx align 4").free_spans() == [Span.at(0x2110, 0x3f0)]
 }
 
+test "memory outside every section is free, unless it's reserved" {
+  var firmware = radio()
+  firmware.sections[2].size -= 0x100
+  expect first_problem(firmware, "").free_spans() == [Span.at(0x2f00, 0x100)]
+  expect first_problem(firmware, "reserve stack 0x2f40 0xc0").free_spans()
+    == [Span.at(0x2f00, 0x40)]
+}
+
+test "a section's unnamed bytes come free only where the note calls them padding" {
+  expect first_problem(radio(), "padding 0x2f00 3").free_spans() == [Span.at(0x2f00, 3)]
+  expect refusal(radio(), "padding 0x2eff 3") == "page is there, so it isn't padding"
+}
+
 test "a buffer stays in its region unless the note moves it" {
   lines = "region CCM 0x8000 1K\nbuffer rx align 4\nbuffer tx align 4 in CCM"
   survey = Survey(radio(), note.parse(preamble + lines))
-  names = survey.regions.map(region => survey.problem_in(region).buffers.map(one => one.name))
+  names = survey.note.regions.map(region => survey.problem_in(region).buffers.map(one => one.name))
   expect names == [["rx"], ["tx"]]
-  expect survey.problem_in(survey.regions[0]).free_spans() == [Span.at(0x2100, 0x600)]
+  expect survey.problem_in(survey.note.regions[0]).free_spans() == [Span.at(0x2100, 0x600)]
 }
 
 test "an address picks one of two symbols with the same name" {
