@@ -42,7 +42,7 @@ fn main() -> u8 {
   options = cli.read<Options>("overlay") catch e { return cli.report(e) }
   found = read_survey(options) catch e { return report_error(2, e.message) }
   verdict = search.plan_regions(found.note.regions.map(region => found.problem_in(region)))
-  io.write_stdout(report.text(verdict)) catch e {
+  io.write_stdout(report.text(found, verdict)) catch e {
     return report_error(3, "the report is incomplete: {e.unquoted()}")
   }
 

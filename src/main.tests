@@ -78,6 +78,13 @@ test "if one region has no fit, no addresses are given for the others" {
   expect Stdout.out.starts_with("CCM ") and not Stdout.out.contains("rx")
 }
 
+test "warnings come just before the verdict" {
+  expect run_on(elf_file(radio()), radio_note + "buffer settings align 4") == 0
+  expect Stdout.out.ends_with(
+    "moving or sharing it loses.\n\nEverything fits. Sharing saves 1,536 bytes.\n"
+  )
+}
+
 test "a mistake in the note is reported with its line" {
   expect run_on(elf_file(radio()), radio_note + "buffer rz align 4") == 2
   expect Log.lines == ["overlay: radio.note:6: the ELF file has no variable named rz"]

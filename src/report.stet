@@ -5,17 +5,26 @@ import ./plan { Plan }
 import ./problem { Liveness, Problem }
 import ./search { Verdict }
 import ./spans { address_text }
+import ./survey { Survey }
+import ./warnings
 
 // A longer list of names would bury the table.
 const max_names = 3
 
-pub fn text(verdict: Verdict) -> Text {
-  sections = match verdict {
+pub fn text(found: Survey, verdict: Verdict) -> Text {
+  var sections = match verdict {
     :fits(plans) => plans.map(plan => plan_section(plan))
-      + ["Everything fits. Sharing saves {bytes(plans.sum(plan => plan.bytes_saved()))}.\n"]
     :no_fit(misses) => misses.map(miss => miss_section(miss.problem, miss.over))
-      + ["No fit was found, so no addresses are proposed.\n"]
   }
+
+  cautions = warnings.all(found).map(warning => "Warning: {warning}\n")
+  if not cautions.is_empty() { sections.push(cautions.join("")) }
+
+  sections.push(match verdict {
+    :fits(plans) =>
+      "Everything fits. Sharing saves {bytes(plans.sum(plan => plan.bytes_saved()))}.\n"
+    :no_fit(_) => "No fit was found, so no addresses are proposed.\n"
+  })
 
   // Names come from the user's files, and may hold anything.
   sections.join("\n").split('\n').map(line => printf.replace_control_chars(line)).join("\n")

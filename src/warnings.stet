@@ -1,0 +1,44 @@
+// Things that don't stop a plan, but that the developer should know before using one.
+import ./elf { Firmware, Section, Symbol }
+import ./survey { Located, Survey }
+
+pub fn all(found: Survey) -> List<Text> {
+  described = Set.of(found.located.filter_map(one => one.symbol))
+  undescribed = found.firmware.symbols.filter(symbol => not described.has(symbol))
+  var warnings = found.firmware.sections.filter_map(section => outside_regions(section, found))
+  for index, one in found.located {
+    symbol = one.symbol else continue
+    if lost_contents(symbol, found.firmware) is some(warning) { warnings.push(warning) }
+    if clashing_name(one, found.located[..index], undescribed) is some(other) {
+      warnings.push(
+        "{symbol.name} already shares bytes with {other}, and both can be live at once."
+      )
+    }
+  }
+
+  warnings
+}
+
+// This is the only sign of a mistyped region, if all the buffers are new.
+fn outside_regions(section: Section, found: Survey) -> Text? {
+  if not section.is_writable or section.size == 0 { return none }
+  if found.note.regions.any(region => region.span.overlaps(section.span())) { return none }
+  "section {section.name}, at {section.span().range_text()}, is in no region."
+}
+
+fn lost_contents(symbol: Symbol, firmware: Firmware) -> Text? {
+  section = try firmware.section_of(symbol)
+  if not section.has_contents { return none }
+  "{symbol.name} has initial contents in {section.name}, which moving or sharing it loses."
+}
+
+// Finds an alias, which a plan would part from its buffer, or an overlay that's already unsafe.
+fn clashing_name(one: Located, earlier: [Located], undescribed: [Symbol]) -> Text? {
+  span = (try one.symbol).span()
+  for other in earlier {
+    symbol = other.symbol else continue
+    if symbol.span().overlaps(span) and other.buffer.is_live_with(one.buffer) { return symbol.name }
+  }
+
+  undescribed.first_where(symbol => symbol.span().overlaps(span))?.name
+}

@@ -1,0 +1,26 @@
+import ./elf_files { radio, section, symbol }
+import ./note
+
+fn warnings_for(firmware: Firmware, lines: Str) -> List<Text> {
+  all(Survey(firmware, note.parse("region RAM 0x2000 4K\nmodes run update\n{lines}")))
+}
+
+test "a buffer with initial contents is pointed out" {
+  expect warnings_for(radio(), "buffer rx align 4\nbuffer settings align 4 live run")
+    == ["settings has initial contents in .data, which moving or sharing it loses."]
+}
+
+test "bytes that are already shared are pointed out, unless that's safe" {
+  firmware = Firmware { ..radio(), symbols: radio().symbols + [symbol("twin", 0x24ff, 1, 3)] }
+  rx = "buffer rx align 4 live run\n"
+  expect warnings_for(firmware, rx)
+    == ["rx already shares bytes with twin, and both can be live at once."]
+  expect warnings_for(firmware, rx + "buffer twin align 1 live run,update")
+    == ["twin already shares bytes with rx, and both can be live at once."]
+  expect warnings_for(firmware, rx + "buffer twin align 1 live update").is_empty()
+}
+
+test "writable memory outside the regions is pointed out" {
+  firmware = Firmware { ..radio(), sections: radio().sections + [section(4, ".ccm", 0x8000, 16)] }
+  expect warnings_for(firmware, "") == ["section .ccm, at 0x00008000-0x0000800f, is in no region."]
+}
