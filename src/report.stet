@@ -13,8 +13,8 @@ const max_names = 3
 
 pub fn text(found: Survey, verdict: Verdict) -> Text {
   var sections = match verdict {
-    :fits(plans) => plans.map(plan => plan_section(plan))
-    :no_fit(misses) => misses.map(miss => miss_section(miss.problem, miss.over))
+    :fits(plans) => plans.map(plan => plan_section(found, plan))
+    :no_fit(misses) => misses.map(miss => miss_section(found, miss.problem, miss.over))
   }
 
   cautions = warnings.all(found).map(warning => "Warning: {warning}\n")
@@ -30,7 +30,7 @@ pub fn text(found: Survey, verdict: Verdict) -> Text {
   sections.join("\n").split('\n').map(line => printf.replace_control_chars(line)).join("\n")
 }
 
-fn plan_section(plan: Plan) -> Text {
+fn plan_section(found: Survey, plan: Plan) -> Text {
   if plan.problem.buffers.is_empty() {
     return heading(plan.problem) + "  It has no buffers to place.\n"
   }
@@ -41,10 +41,11 @@ fn plan_section(plan: Plan) -> Text {
   }
 
   summary = "Sharing saves {bytes(plan.bytes_saved())}. {room}\n"
-  heading(plan.problem) + indented([buffer_table(plan), mode_table(plan.problem), summary])
+  tables = [buffer_table(plan), fixed_table(found, plan.problem), mode_table(plan.problem)]
+  heading(plan.problem) + indented(tables + [summary])
 }
 
-fn miss_section(problem: Problem, over: i128) -> Text {
+fn miss_section(found: Survey, problem: Problem, over: i128) -> Text {
   mode = problem.busiest_mode()
   excess = -spare_in(problem, mode)
   outlook = if excess > 0 {
@@ -59,7 +60,7 @@ fn miss_section(problem: Problem, over: i128) -> Text {
     {outlook}
     """
 
-  heading(problem) + indented([mode_table(problem), summary])
+  heading(problem) + indented([fixed_table(found, problem), mode_table(problem), summary])
 }
 
 fn heading(problem: Problem) -> Text {
@@ -78,8 +79,6 @@ fn buffer_table(plan: Plan) -> Text {
   for index in by_address {
     buffer = buffers[index]
     sharers = by_address.filter(other => other != index and placed[other].overlaps(placed[index]))
-    var names = sharers.first_items(max_names).map(other => buffers[other].name).join(", ")
-    if sharers.size > max_names { names.add(" and {sharers.size - max_names} more") }
     rows.push([
       buffer.name,
       address_text(plan.starts[index]),
@@ -87,11 +86,37 @@ fn buffer_table(plan: Plan) -> Text {
       count(buffer.alignment),
       if buffer.old_start is some(start) { address_text(start) } else { "new" },
       liveness_text(buffer.liveness),
-      if sharers.is_empty() { "-" } else { names },
+      name_list(sharers, other => buffers[other].name) else "-",
     ])
   }
 
   unicode.format_table(rows, [:left, :left, :right, :right])
+}
+
+// Shows what the buffers had to fit around, with the largest occupants of each span first, since
+// those are the most worth describing. It's empty if nothing is fixed.
+fn fixed_table(found: Survey, problem: Problem) -> Text {
+  occupants = (
+    found.note.reservations.map(one => (one.name, one.span))
+      + found.undescribed_symbols().map(symbol => (symbol.name, symbol.span()))
+  )
+    .filter(((_, span)) => span.overlaps(problem.region.span))
+    .sorted_by(((_, span)) => -span.size())
+
+  var rows: List<List<Text>> = [["fixed", "size", "holds"]]
+  for fixed in spans.uncovered(problem.region.span, problem.free_spans()) {
+    inside = occupants.filter(((_, span)) => span.overlaps(fixed))
+    holds = name_list(inside, ((name, _)) => name) else "no symbol"
+    rows.push([fixed.range_text(), count(fixed.size()), holds])
+  }
+
+  if rows.size == 1 { "" } else { unicode.format_table(rows, [:left, :right]) }
+}
+
+fn name_list<T>(items: [T], name_of: fn(T) -> Text) -> Text? {
+  if items.is_empty() { return none }
+  names = items.first_items(max_names).map(item => name_of(item)).join(", ")
+  if items.size > max_names { "{names} and {items.size - max_names} more" } else { names }
 }
 
 fn liveness_text(liveness: Liveness) -> Text {
@@ -119,7 +144,13 @@ fn mode_table(problem: Problem) -> Text {
 
 // Puts a blank line before each paragraph.
 fn indented(paragraphs: [Text]) -> Text {
-  paragraphs.map(paragraph => "\n" + paragraph.lines().map(line => "  {line}\n").join("")).join("")
+  var joined = ""
+  for paragraph in paragraphs {
+    if not paragraph.is_empty() { joined.add("\n") }
+    for line in paragraph.lines() { joined.add("  {line}\n") }
+  }
+
+  joined
 }
 
 fn bytes(number: i128) -> Text {

@@ -56,6 +56,11 @@ pub fn Survey.problem_in(self, region: Region) -> Problem {
   Problem { region, modes: @note.modes, fixed: @fixed, buffers }
 }
 
+pub fn Survey.undescribed_symbols(self) -> List<Symbol> {
+  described = Set.of(symbols_of(@located))
+  @firmware.symbols.filter(symbol => not described.has(symbol))
+}
+
 fn symbols_of(located: [Located]) -> List<Symbol> { located.filter_map(one => one.symbol) }
 
 fn fixed_spans(firmware: Firmware, note: Note, described: [Symbol]) -> List<Span> {

@@ -3,8 +3,7 @@ import ./elf { Firmware, Section, Symbol }
 import ./survey { Located, Survey }
 
 pub fn all(found: Survey) -> List<Text> {
-  described = Set.of(found.located.filter_map(one => one.symbol))
-  undescribed = found.firmware.symbols.filter(symbol => not described.has(symbol))
+  undescribed = found.undescribed_symbols()
   var warnings = found.firmware.sections.filter_map(section => outside_regions(section, found))
   for index, one in found.located {
     symbol = one.symbol else continue
