@@ -1,6 +1,7 @@
 // These tests run the real main, with the real Go code, on generated ELF files.
 import system { FakeDisk, FakeEnv, FakeLog, FakeStdout }
-import ./elf_files { Flavor, elf_file, radio }
+import ./elf_files { Flavor, elf_file, radio, section, symbol }
+import ./samples { Mode, Sketch }
 
 with Env = FakeEnv.new(),
   Fs, Disk = FakeDisk.new(),
@@ -124,4 +125,62 @@ test "a damaged byte anywhere in the ELF file gives a report or a refusal" {
     code = run_on(damaged, radio_note)
     expect (code, Stdout.out.is_empty(), Log.lines.size) is (0 | 1, false, 0) | (2, true, 1)
   }
+}
+
+// What a generated run of bytes is. All but the new buffers lie one after another in .bss.
+type Role = described | undescribed | unnamed | new
+type Items = List<(Role, Sketch)> where it.size <= 12
+type Slack = u64 where 1 <= it <= 24
+
+const ram_start: u64 = 0x1003
+
+// Returns the ELF file, the note and the end of the region.
+fn inputs_for(items: [(Role, Sketch)], slack: u64) -> (List<u8>, Text, u64) {
+  var symbols = List<elf.Symbol>(), text = "modes boot run update sleep\n", end = ram_start
+  for index, (role, sketch) in items {
+    modes = sketch.modes.map(mode => mode.name).join(",")
+    rest = "align {sketch.alignment} live {if modes.is_empty() { "always" } else { modes }}\n"
+    if role is :new { text.add("new v{index} size {sketch.size} {rest}") }
+    if role is :described { text.add("buffer v{index} {rest}") }
+    if role is :described | :undescribed { symbols.push(symbol("v{index}", end, sketch.size, 1)) }
+    if role is not :new { end += sketch.size }
+  }
+
+  text.add("region RAM {ram_start} {end - ram_start + slack}\n")
+  sections = [section(1, ".bss", ram_start, end - ram_start)]
+  (elf_file(Firmware { is_linked: true, sections, symbols, load_images: [] }), text, end + slack)
+}
+
+fn printed_address(name: Str) -> u64? {
+  row = try Stdout.out.lines().first_where(line => line.starts_with("  {name} "))
+  (try (try row.words().get(1)).strip_prefix("0x")).parse_digits_u64(16)
+}
+
+test "the printed addresses keep every rule, byte by byte" (items: Items, slack: Slack) {
+  (file, text, ram_end) = inputs_for(items, slack)
+  code = run_on(file, text)
+  if code == 1 {
+    expect Stdout.out.contains(" over: ") and Stdout.out.contains(" needs the most memory")
+    expect not Stdout.out.contains("shares with")
+    return
+  }
+
+  expect code == 0
+  var owned = Set<(Mode, u64)>(), used = Set<u64>(), total = 0, old_start = ram_start
+  for index, (role, sketch) in items {
+    is_buffer = role is :described | :new
+    start = if is_buffer { printed_address("v{index}") else panic("no row") } else { old_start }
+    if role is not :new { old_start += sketch.size }
+    expect ram_start <= start and start + sketch.size <= ram_end
+    expect not is_buffer or start % sketch.alignment == 0
+    modes =
+      Mode.all.filter(mode => not is_buffer or sketch.modes.is_empty() or sketch.modes.has(mode))
+    for address in start..start + sketch.size {
+      for mode in modes { expect owned.add((mode, address)) }
+      used.add(address)
+      total += 1
+    }
+  }
+
+  expect Stdout.out.contains("Everything fits. Sharing saves {total - used.size} byte")
 }
