@@ -1,0 +1,34 @@
+#!/bin/sh
+# Plans 3,000 buffers in 16 modes, among 50,000 other symbols, in a file that the real linker made.
+set -eu
+
+awk 'BEGIN {
+  srand(1)
+  print ".bss" > "large.s"
+  printf "modes" > "modes"
+  for (m = 0; m < 16; m++) printf " m%d", m > "modes"
+  print "" > "modes"
+  for (i = 0; i < 53000; i++) {
+    is_buffer = i % 53 < 3
+    size = is_buffer ? 16 + int(rand() * 4000) : 4
+    align = is_buffer ? 2 ^ int(rand() * 6) : 4
+    printf ".globl v%d\n.size v%d, %d\n", i, i, size > "large.s"
+    printf ".balign %d\nv%d: .skip %d\n", align, i, size > "large.s"
+    if (is_buffer) {
+      printf "buffer v%d align %d live m%d,m%d\n", i, align, rand() * 16, rand() * 16 > "buffers"
+    }
+  }
+}'
+cc -c large.s
+ld -e 0 -Tbss=0x20000000 large.o -o large.elf
+{ echo 'region RAM 0x20000000 8M'; cat modes buffers; } > fits.note
+{ cat fits.note; echo 'new huge size 8M align 4 live m7'; } > misses.note
+
+"$PROGRAM" large.elf fits.note > out
+tail -n 1 out | grep '^Everything fits'
+test "$(grep -c '^  v[0-9]' out)" = 3000
+
+code=0
+"$PROGRAM" large.elf misses.note > out || code=$?
+test "$code" = 1
+grep 'Mode m7 needs the most memory' out
