@@ -18,6 +18,37 @@ expect_text() {
   grep -qF -- "$2" "$1" || { echo "expected '$2' in $1, but got: $(cat "$1")"; exit 1; }
 }
 
+example=$(dirname "$0")/../example
+cc -c -fno-toplevel-reorder "$example/sensor.c" -o sensor.o
+ld -T "$example/sensor.ld" sensor.o -o sensor.elf
+cp "$example/sensor.note" .
+
+# README.md has to show this very report.
+expect_exit 0 "$PROGRAM" sensor.elf sensor.note
+sed -n '/^```report$/,/^```$/p' "$example/../README.md" | sed '1d;$d' | diff - out
+
+sed 's/size 4K/size 5124/' sensor.note > large.note
+expect_exit 1 "$PROGRAM" sensor.elf large.note
+expect_text out 'The best plan is 4 bytes over'
+expect_text out 'Mode measure needs the most memory, 16,388 bytes.'
+
+# The initial contents of .data are loaded after the code, so a buffer can't go there.
+printf 'region FLASH 0x08000000 256\nmodes run\nnew a size 1 align 1\n' > flash.note
+expect_exit 1 "$PROGRAM" sensor.elf flash.note
+
+sed 's/16K/15K/' sensor.note > small.note
+expect_exit 2 "$PROGRAM" sensor.elf small.note
+expect_text err 'section .stack is partly in RAM'
+
+expect_exit 2 "$PROGRAM" sensor.o sensor.note
+expect_text err "isn't linked"
+
+ld -s -T "$example/sensor.ld" sensor.o -o stripped.elf
+expect_exit 2 "$PROGRAM" stripped.elf sensor.note
+expect_text err 'it has no symbols'
+
+expect_exit 3 sh -c '"$PROGRAM" sensor.elf sensor.note > /dev/full'
+
 echo 'not firmware' > text
 expect_exit 2 "$PROGRAM" text text
 expect_text err "text: it isn't an ELF file"
