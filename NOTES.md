@@ -19,9 +19,9 @@
 - Among plans that fit, the search prefers the one that occupies the fewest bytes. It doesn't try to leave buffers where they were.
 - The bytes saved are the buffers' sizes less the bytes that they occupy, even if the firmware already shares some.
 - If modes tie for the most memory, the one declared first is named.
-- A section or a variable that's only partly inside the regions is refused. One that's wholly outside is ignored, with a warning if it's a writable section.
-- A described buffer has to have a size, and lie in a writable section. Without `in`, it has to lie wholly in one region. Thread-local variables can't be described.
+- A section or a symbol that's only partly inside the regions is refused. One that's wholly outside is ignored, with a warning if it's a writable section.
+- A described buffer has to have a size, and lie in a writable section. Without `in`, it has to lie wholly in one region. Functions and thread-local variables can't be described.
 - A described buffer with initial contents, or one that already shares bytes with a variable that can be live with it, is planned anyway, with a warning.
 - Stripped files and unlinked object files are refused.
-- Regions can't overlap, reservations and padding have to lie inside them, and padding can't cover a variable.
+- Regions can't overlap, reservations and padding have to lie inside them, and padding can't cover a variable or a function.
 - An alignment is a power of two, and has to be given. A number with a leading zero is refused, since a linker script would read it as octal.

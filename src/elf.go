@@ -25,7 +25,7 @@ func Read(file []byte) (firmware Firmware, err error) {
 	if err != nil {
 		return Firmware{}, explain(err)
 	}
-	symbols, err := dataSymbols(parsed)
+	symbols, err := symbolsInMemory(parsed)
 	if err != nil {
 		return Firmware{}, explain(err)
 	}
@@ -63,17 +63,24 @@ func sectionsInMemory(file *elf.File) (sections []Section) {
 	return sections
 }
 
-func dataSymbols(file *elf.File) (symbols []Symbol, err error) {
+func symbolsInMemory(file *elf.File) (symbols []Symbol, err error) {
 	all, err := file.Symbols()
 	if err != nil {
 		return nil, err
 	}
 	for _, symbol := range all {
-		// The value of a Thumb function or a thread-local variable isn't its address.
+		// This leaves out thread-local variables, whose values aren't addresses.
 		kind := elf.ST_TYPE(symbol.Info)
 		isData := kind == elf.STT_OBJECT || kind == elf.STT_NOTYPE || kind == elf.STT_COMMON
-		if !isData || symbol.Section == elf.SHN_UNDEF {
+		isFunction := kind == elf.STT_FUNC
+		if !(isData || isFunction) || symbol.Section == elf.SHN_UNDEF {
 			continue
+		}
+
+		// On these processors, a function's low bit only says which instruction set it uses.
+		address := symbol.Value
+		if isFunction && (file.Machine == elf.EM_ARM || file.Machine == elf.EM_MIPS) {
+			address &^= 1
 		}
 
 		var section *uint32
@@ -88,10 +95,11 @@ func dataSymbols(file *elf.File) (symbols []Symbol, err error) {
 			section = &index
 		}
 		symbols = append(symbols, Symbol{
-			Name:    asText(symbol.Name),
-			Address: symbol.Value,
-			Size:    symbol.Size,
-			Section: section,
+			Name:       asText(symbol.Name),
+			Address:    address,
+			Size:       symbol.Size,
+			Section:    section,
+			IsFunction: isFunction,
 		})
 	}
 	return symbols, nil

@@ -13,8 +13,8 @@ pub data Section {
   has_contents: Bool,  // The file gives its bytes, as it does for .data and doesn't for .bss.
 }
 
-// A symbol that names data at an address. Code is known only by its sections.
-pub data Symbol { name: Text, address: u64, size: u64, section: u32? }
+// A variable, a function or a label. One with an absolute address has no section.
+pub data Symbol { name: Text, address: u64, size: u64, section: u32?, is_function: Bool = false }
 
 // Bytes that are loaded at one address, and copied to another when the firmware starts.
 pub data LoadImage { address: u64, size: u64 }

@@ -14,6 +14,12 @@ test "a 64-bit address keeps its top bit" {
   expect Elf.read(elf_file(firmware, :big64)) == firmware
 }
 
+test "a Thumb function's low bit isn't part of its address" {
+  handler = Symbol { ..symbol("handler", 0x2001, 8, 2), is_function: true }
+  expect Elf.read(elf_file(Firmware { ..radio(), symbols: [handler] })).symbols
+    == [Symbol { ..handler, address: 0x2000 }]
+}
+
 test "undefined symbols and those of sections outside memory are left out" {
   symbols = [symbol("undefined", 0x2000, 4, 0), symbol("debug", 0x2000, 4, 5)]
   expect Elf.read(elf_file(Firmware { ..radio(), symbols })).symbols.is_empty()

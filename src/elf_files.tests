@@ -29,11 +29,11 @@ fn add_name(edit names: List<u8>, name: Str) -> u64 {
 }
 
 fn Writer.symbol(edit self, name: u64, symbol: Symbol) {
-  global_object: u64 = 0x11
+  info: u64 = if symbol.is_function { 0x12 } else { 0x11 }  // Both kinds are global.
   section = u64(symbol.section else 0xfff1)  // This number means that the address is absolute.
   @put(4, [name])
   if not @is_wide() { @words([symbol.address, symbol.size]) }
-  @put(1, [global_object, 0])
+  @put(1, [info, 0])
   @put(2, [section])
   if @is_wide() { @words([symbol.address, symbol.size]) }
 }

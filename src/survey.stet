@@ -150,6 +150,8 @@ fn pick_symbol(entry: Entry, address: u64?, namesakes: [Symbol]) -> Symbol {
 }
 
 fn check_movable(entry: Entry, symbol: Symbol, firmware: Firmware) {
+  if symbol.is_function { fail entry.mistake("{entry.name} is a function") }
+
   section = firmware.section_of(symbol)
     else fail entry.mistake("{entry.name} is in no section, so it can't be moved")
 

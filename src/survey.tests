@@ -98,6 +98,12 @@ test "a symbol that can't be trusted or moved is refused" {
     == "the ELF file isn't linked, so it has no addresses yet"
 }
 
+test "a function in RAM is neither a buffer nor padding" {
+  firmware = radio_with(Symbol { ..symbol("handler", 0x2f00, 8, 3), is_function: true })
+  expect refusal(firmware, "buffer handler align 4") == "handler is a function"
+  expect refusal(firmware, "padding 0x2f00 8") == "handler is there, so it isn't padding"
+}
+
 test "addresses and sizes are checked against the regions" {
   expect refusal(radio_with(symbol("a", 0x2fff, 2, 3)), "")
     == "symbol a is partly in RAM, but 0x00003000-0x00003000 is in no region"
