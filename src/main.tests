@@ -36,9 +36,9 @@ test "sharing makes room for one more buffer" {
       tx      0x00002500    512      4  0x00002500  run     page
       fft     0x00002700  1,024     32  new         run     page
 
-      fixed                  size  holds
-      0x00002000-0x000020ff   256  settings
-      0x00002f00-0x00002fff   256  no symbol
+      fixed                  size  section  holds
+      0x00002000-0x000020ff   256  .data    settings
+      0x00002f00-0x00002fff   256  .bss     no symbol
 
       mode    buffers  with fixed  spare
       run       2,560       3,072  1,024
@@ -56,9 +56,9 @@ test "no fit says how far over it is and names the busiest mode" {
   expect Stdout.out == """
     RAM 0x00002000-0x00002fff: 4,096 bytes, with 512 fixed
 
-      fixed                  size  holds
-      0x00002000-0x000020ff   256  settings
-      0x00002f00-0x00002fff   256  no symbol
+      fixed                  size  section  holds
+      0x00002000-0x000020ff   256  .data    settings
+      0x00002f00-0x00002fff   256  .bss     no symbol
 
       mode    buffers  with fixed  spare
       run       1,536       2,048  2,048
@@ -90,7 +90,7 @@ test "if one region has no fit, no addresses are given for the others" {
 test "a fixed span names its largest occupants" {
   lines = "region RAM 0x2000 4K\nmodes run\nreserve stack 0x2f00 0x80\nnew a size 1 align 1"
   expect run_on(elf_file(radio()), lines) == 1
-  expect Stdout.out.contains("0x00002000-0x00002fff  4,096  page, rx, tx and 2 more\n")
+  expect Stdout.out.contains("0x00002000-0x00002fff  4,096  .data, .bss  page, rx, tx and 2 more\n")
 }
 
 test "warnings come just before the verdict" {

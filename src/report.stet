@@ -4,7 +4,7 @@ import unicode
 import ./plan { Plan }
 import ./problem { Liveness, Problem }
 import ./search { Verdict }
-import ./spans { address_text }
+import ./spans { Span, address_text }
 import ./survey { Survey }
 import ./warnings
 
@@ -96,21 +96,25 @@ fn buffer_table(plan: Plan) -> Text {
 // Shows what the buffers had to fit around, with the largest occupants of each span first, since
 // those are the most worth describing. It's empty if nothing is fixed.
 fn fixed_table(found: Survey, problem: Problem) -> Text {
-  occupants = (
-    found.note.reservations.map(one => (one.name, one.span))
-      + found.undescribed_symbols().map(symbol => (symbol.name, symbol.span()))
-  )
-    .filter(((_, span)) => span.overlaps(problem.region.span))
-    .sorted_by(((_, span)) => -span.size())
+  reserved = found.note.reservations.map(one => Named { name: one.name, span: one.span })
+  symbols = found.undescribed_symbols().map(one => Named { name: one.name, span: one.span() })
+  sections = found.firmware.sections.map(one => Named { name: one.name, span: one.span() })
+  occupants = (reserved + symbols).sorted_by(one => -one.span.size())
 
-  var rows: List<List<Text>> = [["fixed", "size", "holds"]]
+  var rows: List<List<Text>> = [["fixed", "size", "section", "holds"]]
   for fixed in spans.uncovered(problem.region.span, problem.free_spans()) {
-    inside = occupants.filter(((_, span)) => span.overlaps(fixed))
-    holds = name_list(inside, ((name, _)) => name) else "no symbol"
-    rows.push([fixed.range_text(), count(fixed.size()), holds])
+    section_names = names_in(fixed, sections) else "-"
+    holds = names_in(fixed, occupants) else "no symbol"
+    rows.push([fixed.range_text(), count(fixed.size()), section_names, holds])
   }
 
   if rows.size == 1 { "" } else { unicode.format_table(rows, [:left, :right]) }
+}
+
+type Named { name: Text, span: Span }
+
+fn names_in(span: Span, candidates: [Named]) -> Text? {
+  name_list(candidates.filter(one => one.span.overlaps(span)), one => one.name)
 }
 
 fn name_list<T>(items: [T], name_of: fn(T) -> Text) -> Text? {
