@@ -47,9 +47,15 @@ func explain(err error) error {
 	return fmt.Errorf("it's damaged: %s", asText(err.Error()))
 }
 
+// A linker script's (COPY) sections have an address but no ALLOC flag, and Arm's scripts keep the
+// stack and the heap in them. Sections that are only for tools, such as .debug_info, have neither.
+func isInMemory(section *elf.Section) bool {
+	return section.Flags&elf.SHF_ALLOC != 0 || section.Addr != 0
+}
+
 func sectionsInMemory(file *elf.File) (sections []Section) {
 	for index, section := range file.Sections {
-		if section.Flags&elf.SHF_ALLOC != 0 {
+		if isInMemory(section) {
 			sections = append(sections, Section{
 				Index:       uint32(index),
 				Name:        asText(section.Name),
@@ -89,7 +95,7 @@ func symbolsInMemory(file *elf.File) (symbols []Symbol, err error) {
 			if int(index) >= len(file.Sections) {
 				return nil, fmt.Errorf("the section of %q doesn't exist", symbol.Name)
 			}
-			if file.Sections[index].Flags&elf.SHF_ALLOC == 0 {
+			if !isInMemory(file.Sections[index]) {
 				continue
 			}
 			section = &index

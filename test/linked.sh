@@ -1,0 +1,47 @@
+#!/bin/sh
+# Tries kinds of memory that a real linker writes in its own way, and that no buffer may land on.
+set -eu
+
+cat > firmware.c <<'END'
+unsigned char rx[256];
+unsigned char heap[512] __attribute__((section(".heap")));
+void reset(void) { for (;;) {} }
+END
+
+# Arm's own scripts declare the heap and the stack like this.
+cat > firmware.ld <<'END'
+MEMORY {
+  FLASH (rx) : ORIGIN = 0x08000000, LENGTH = 64K
+  RAM (rw)   : ORIGIN = 0x20000000, LENGTH = 2K
+}
+ENTRY(reset)
+SECTIONS {
+  .text : { *(.text*) } > FLASH
+  .bss (NOLOAD) : { *(.bss*) } > RAM
+  .heap (COPY) : { *(.heap) } > RAM
+  .stack 0x20000400 (COPY) : { . += 1K; } > RAM
+  /DISCARD/ : { *(.eh_frame) *(.note*) }
+}
+END
+
+cc -g -c firmware.c
+ld -T firmware.ld firmware.o -o firmware.elf
+
+# Takes an exit code, more lines for the note, and a text that the program has to print.
+check() {
+  printf 'region RAM 0x20000000 2K\nmodes run\n%b\n' "$2" > note
+  code=0
+  "$PROGRAM" firmware.elf note > out 2>&1 || code=$?
+  if [ "$code" != "$1" ] || ! grep -qF -- "$3" out; then
+    echo "$2: expected exit code $1 and '$3', but got $code: $(cat out)"
+    exit 1
+  fi
+}
+
+# Only the 256 bytes between the heap and the stack are free.
+check 0 'new a size 256 align 1' '  a       0x20000300'
+check 1 'new a size 257 align 1' 'The best plan is 1 byte over'
+check 2 'padding 0x20000100 4' "heap is there, so it isn't padding"
+
+# The sections for debuggers are at address 0, but take no memory there.
+check 0 'region ITCM 0 64\nnew a size 64 align 1 in ITCM' '  a       0x00000000'
