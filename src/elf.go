@@ -57,12 +57,13 @@ func sectionsInMemory(file *elf.File) (sections []Section) {
 	for index, section := range file.Sections {
 		if isInMemory(section) {
 			sections = append(sections, Section{
-				Index:       uint32(index),
-				Name:        asText(section.Name),
-				Address:     section.Addr,
-				Size:        section.Size,
-				IsWritable:  section.Flags&elf.SHF_WRITE != 0,
-				HasContents: section.Type != elf.SHT_NOBITS,
+				Index:         uint32(index),
+				Name:          asText(section.Name),
+				Address:       section.Addr,
+				Size:          section.Size,
+				IsWritable:    section.Flags&elf.SHF_WRITE != 0,
+				HasContents:   section.Type != elf.SHT_NOBITS,
+				IsThreadLocal: section.Flags&elf.SHF_TLS != 0,
 			})
 		}
 	}

@@ -11,6 +11,7 @@ pub data Section {
   size: u64,
   is_writable: Bool,
   has_contents: Bool,  // The file gives its bytes, as it does for .data and doesn't for .bss.
+  is_thread_local: Bool = false,  // Its variables have no addresses, so no Symbol stands for them.
 }
 
 // A variable, a function or a label. One with an absolute address has no section.

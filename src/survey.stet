@@ -85,8 +85,16 @@ fn spans_left_in(section: Section, note: Note, described: [Symbol]) -> List<Span
 }
 
 fn check_padding(padding: Padding, firmware: Firmware) {
-  owner = firmware.symbols.first_where(symbol => symbol.span().overlaps(padding.span)) else return
-  fail Mistake { line: padding.line, message: "{owner.name} is there, so it isn't padding" }
+  if firmware.symbols.first_where(symbol => symbol.span().overlaps(padding.span)) is some(owner) {
+    fail Mistake { line: padding.line, message: "{owner.name} is there, so it isn't padding" }
+  }
+
+  for section in firmware.sections {
+    if section.is_thread_local and section.span().overlaps(padding.span) {
+      message = "{section.name} is there, and holds thread-local variables, so it isn't padding"
+      fail Mistake { line: padding.line, message }
+    }
+  }
 }
 
 // Something that is only partly inside the regions shows that they're wrong for this firmware.

@@ -118,3 +118,11 @@ test "addresses and sizes are checked against the regions" {
   expect refusal(firmware, "region MORE 0x3000 0x20\nbuffer a align 4")
     == "a is at 0x00002ff0-0x0000300f, which no one region holds"
 }
+
+test "a thread-local section isn't padding, although no symbol shows its variables" {
+  tbss = Section { ..section(4, ".tbss", 0x2f10, 0x10), is_thread_local: true }
+  firmware = Firmware { ..radio(), sections: radio().sections + [tbss] }
+  expect refusal(firmware, each("padding 0x2f00 0x11", "padding 0x2f1f 1"))
+    == ".tbss is there, and holds thread-local variables, so it isn't padding"
+  expect refusal(firmware, "padding 0x2f00 0x10\npadding 0x2f20 1") is none
+}

@@ -3,7 +3,8 @@
 set -eu
 
 cat > firmware.c <<'END'
-unsigned char rx[256];
+__thread unsigned char last_error[64] = {1};
+unsigned char rx[192];
 unsigned char heap[512] __attribute__((section(".heap")));
 void reset(void) { for (;;) {} }
 END
@@ -17,6 +18,7 @@ MEMORY {
 ENTRY(reset)
 SECTIONS {
   .text : { *(.text*) } > FLASH
+  .tdata : { *(.tdata*) } > RAM AT > FLASH
   .bss (NOLOAD) : { *(.bss*) } > RAM
   .heap (COPY) : { *(.heap) } > RAM
   .stack 0x20000400 (COPY) : { . += 1K; } > RAM
@@ -43,5 +45,9 @@ check 0 'new a size 256 align 1' '  a       0x20000300'
 check 1 'new a size 257 align 1' 'The best plan is 1 byte over'
 check 2 'padding 0x20000100 4' "heap is there, so it isn't padding"
 
-# The sections for debuggers are at address 0, but take no memory there.
+# A thread-local variable's value is its offset, 0, which mustn't be taken for its address.
+check 2 'buffer last_error align 4' 'no variable named last_error'
+check 2 'padding 0x20000000 4' '.tdata is there, and holds thread-local variables'
+
+# Neither that variable nor the sections for debuggers take any memory at address 0.
 check 0 'region ITCM 0 64\nnew a size 64 align 1 in ITCM' '  a       0x00000000'
