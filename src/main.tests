@@ -1,7 +1,8 @@
 // These tests run the real main, with the real Go code, on generated ELF files.
 import system { FakeDisk, FakeEnv, FakeLog, FakeStdout }
-import ./elf_files { Flavor, elf_file, radio, section, symbol }
-import ./samples { Mode, Sketch }
+import ./boards { Banks, Board, Ram, addresses, crowded_banks, live_text }
+import ./elf_files { Flavor, elf_file, radio }
+import ./samples { Mode, can_fit }
 
 with Env = FakeEnv.new(),
   Fs, Disk = FakeDisk.new(),
@@ -87,6 +88,35 @@ test "if one region has no fit, no addresses are given for the others" {
   expect Stdout.out.starts_with("CCM ") and not Stdout.out.contains("rx")
 }
 
+test "every region with no fit is reported, with its own figures" {
+  extra = """
+    region CCM 0x8000 8
+    region DMA 0x9000 8
+    new a size 9 align 1 live update in CCM
+    new b size 11 align 1 live run in DMA
+    """
+
+  expect run_on(elf_file(radio()), radio_note + extra) == 1
+  expect part_for("RAM") is none
+  expect part_for("CCM") is some(ccm)
+    and ccm.contains("1 byte over")
+    and ccm.contains("Mode update")
+  expect part_for("DMA") is some(dma) and dma.contains("3 bytes over") and dma.contains("Mode run")
+}
+
+test "the last line adds up what every region saves" {
+  extra = """
+    region CCM 0x8000 8
+    new a size 5 align 1 live update in CCM
+    new b size 7 align 1 live run in CCM
+    """
+
+  expect run_on(elf_file(radio()), radio_note + extra) == 0
+  expect part_for("RAM") is some(ram) and ram.contains("Sharing saves 1,536 bytes.")
+  expect part_for("CCM") is some(ccm) and ccm.contains("Sharing saves 5 bytes.")
+  expect Stdout.out.ends_with("\nEverything fits. Sharing saves 1,541 bytes.\n")
+}
+
 test "a fixed span names its largest occupants" {
   lines = "region RAM 0x2000 4K\nmodes run\nreserve stack 0x2f00 0x80\nnew a size 1 align 1"
   expect run_on(elf_file(radio()), lines) == 1
@@ -127,60 +157,119 @@ test "a damaged byte anywhere in the ELF file gives a report or a refusal" {
   }
 }
 
-// What a generated run of bytes is. All but the new buffers lie one after another in .bss.
-type Role = described | undescribed | unnamed | new
-type Items = List<(Role, Sketch)> where it.size <= 12
-type Slack = u64 where 1 <= it <= 24
-
-const ram_start: u64 = 0x1003
-
-// Returns the ELF file, the note and the end of the region.
-fn inputs_for(items: [(Role, Sketch)], slack: u64) -> (List<u8>, Text, u64) {
-  var symbols = List<elf.Symbol>(), text = "modes boot run update sleep\n", end = ram_start
-  for index, (role, sketch) in items {
-    modes = sketch.modes.map(mode => mode.name).join(",")
-    rest = "align {sketch.alignment} live {if modes.is_empty() { "always" } else { modes }}\n"
-    if role is :new { text.add("new v{index} size {sketch.size} {rest}") }
-    if role is :described { text.add("buffer v{index} {rest}") }
-    if role is :described | :undescribed { symbols.push(symbol("v{index}", end, sketch.size, 1)) }
-    if role is not :new { end += sketch.size }
-  }
-
-  text.add("region RAM {ram_start} {end - ram_start + slack}\n")
-  sections = [section(1, ".bss", ram_start, end - ram_start)]
-  (elf_file(Firmware { is_linked: true, sections, symbols, load_images: [] }), text, end + slack)
+// The report's lines about one region, with single spaces between their words.
+fn part_for(region: Str) -> Text? {
+  printed = Stdout.out.utf8_lossy()
+  lines = printed.lines()
+  start = try lines.find_where(line => line.starts_with("{region} "))
+  rest = lines[start + 1..]
+  size = try rest.find_where(line => not line.is_empty() and not line.starts_with(" "))
+  lines[start..start + 1 + size].map(line => line.words().list().join(" ")).join("\n") + "\n"
 }
 
-fn printed_address(name: Str) -> u64? {
-  row = try Stdout.out.lines().first_where(line => line.starts_with("  {name} "))
-  (try (try row.words().get(1)).strip_prefix("0x")).parse_digits_u64(16)
-}
+fn bytes_text(count: Int) -> Text { count.with_noun("byte", "bytes") }
 
-test "the printed addresses keep every rule, byte by byte" (items: Items, slack: Slack) {
-  (file, text, ram_end) = inputs_for(items, slack)
-  code = run_on(file, text)
-  if code == 1 {
-    expect Stdout.out.contains(" over: ") and Stdout.out.contains(" needs the most memory")
-    expect not Stdout.out.contains("shares with")
-    return
-  }
+fn hex(address: u64) -> Text { "0x{address.hex(8)}" }
 
-  expect code == 0
-  var owned = Set<(Mode, u64)>(), used = Set<u64>(), total = 0, old_start = ram_start
-  for index, (role, sketch) in items {
-    is_buffer = role is :described | :new
-    start = if is_buffer { printed_address("v{index}") else panic("no row") } else { old_start }
-    if role is not :new { old_start += sketch.size }
-    expect ram_start <= start and start + sketch.size <= ram_end
-    expect not is_buffer or start % sketch.alignment == 0
-    modes =
-      Mode.all.filter(mode => not is_buffer or sketch.modes.is_empty() or sketch.modes.has(mode))
-    for address in start..start + sketch.size {
-      for mode in modes { expect owned.add((mode, address)) }
-      used.add(address)
-      total += 1
+// Gives each byte to its buffer in each mode, and returns how many bytes sharing saved.
+fn check_plan(ram: Ram, part: Str) -> Int {
+  var owned = Set<(Mode, u64)>(), used = Set<u64>()
+  for one in ram.wanted {
+    sketch = one.sketch
+    row = part.lines().first_where(line => line.starts_with("{one.name} ")) else panic("no row")
+    [_, address, ..] = row.words().list() else panic("no address")
+    start = address.trim_prefix("0x").parse_digits_u64(16) else panic("no address")
+    was = one.was.map(at => hex(at)) else "new"
+    expect row.contains(" {address} {sketch.size} {sketch.alignment} {was} {live_text(sketch)} ")
+    expect start % sketch.alignment == 0
+    for byte in addresses(start, sketch.size) {
+      expect ram.free.has(byte)
+      for mode in Mode.all {
+        expect not sketch.is_live_in(mode) or owned.add((mode, byte))
+      }
+
+      used.add(byte)
     }
   }
 
-  expect Stdout.out.contains("Everything fits. Sharing saves {total - used.size} byte")
+  saved = ram.wanted.sum(one => Int(one.sketch.size)) - used.size
+  room = room_text(ram.free.filter(byte => not used.has(byte)))
+  expect part.contains("\nSharing saves {bytes_text(saved)}. {room}\n")
+  saved
+}
+
+fn room_text(left: [u64]) -> Text {
+  var run = 0, longest = 0, start: u64 = 0
+  for at, byte in left {
+    run = if at > 0 and left[at - 1] + 1 == byte { run + 1 } else { 1 }
+    if run > longest { (longest, start) = (run, byte + 1 - u64(run)) }
+  }
+
+  if longest == 0 { return "No byte is left free." }
+  "The largest free span is {bytes_text(longest)}, at {hex(start)}."
+}
+
+fn check_totals(ram: Ram, part: Str) {
+  size = Int(ram.end - ram.start)
+  range = "{hex(ram.start)}-{hex(ram.end - 1)}"
+  expect part.starts_with("{ram.name} {range}: {bytes_text(size)}, with {ram.fixed_size()} fixed\n")
+  for mode in Mode.all {
+    total = ram.fixed_size() + ram.need_in(mode)
+    row = "\n{mode.name} {ram.need_in(mode)} {total} {size - total}\n"
+    expect part.contains(row) == not ram.wanted.is_empty()
+  }
+}
+
+fn check_miss(ram: Ram, part: Str) {
+  most = Mode.all.map(mode => ram.need_in(mode)).max() else 0
+  busiest = Mode.all.first_where(mode => ram.need_in(mode) == most) else panic("one has the most")
+  total = bytes_text(ram.fixed_size() + most)
+  expect part.contains("\nMode {busiest.name} needs the most memory, {total}.\n")
+
+  excess = most - ram.free.size
+  expect part.contains("no plan can fit") == (excess > 0)
+  expect excess <= 0 or part.contains("That's {bytes_text(excess)} more than {ram.name} has")
+  over = part.cut_text("The best plan is ").1?.cut(' ').0.to_int()
+  expect over is some(count) and count >= max(excess, 1)
+}
+
+// Returns none if there are too many buffers to try every address.
+fn model_fits(ram: Ram) -> Bool? {
+  if Mode.all.any(mode => ram.need_in(mode) > ram.free.size) { return false }
+  if ram.wanted.size > 4 { return none }
+  can_fit(ram.wanted.map(one => one.sketch), ram.free.map(byte => Int(byte)), [])
+}
+
+test "the printed report keeps every rule, byte by byte" (banks: Banks) {
+  check_report(Board(banks))
+}
+
+test "so does the report on three crowded regions, byte by byte" {
+  check_report(Board(crowded_banks(each(0..150))))
+}
+
+fn check_report(board: Board) {
+  code = run_on(elf_file(board.firmware), board.note)
+  expect code is 0 | 1
+  var saved = 0
+  for ram in board.rams {
+    part = part_for(ram.name)
+    expect code == 1 or part is not none
+    is_miss = code == 1 and part is not none
+    expect model_fits(ram) != is_miss
+    text = part else continue
+    check_totals(ram, text)
+    if is_miss {
+      check_miss(ram, text)
+    } else if not ram.wanted.is_empty() {
+      saved += check_plan(ram, text)
+    }
+  }
+
+  if code == 0 {
+    expect Stdout.out.ends_with("\nEverything fits. Sharing saves {bytes_text(saved)}.\n")
+  } else {
+    expect Stdout.out.contains(" over: ") and not Stdout.out.contains("shares with")
+    expect Stdout.out.ends_with("\nNo fit was found, so no addresses are proposed.\n")
+  }
 }

@@ -24,3 +24,20 @@ pub data Sketch { size: SmallSize, alignment: SmallAlignment, modes: FewModes }
 pub fn buffers_of(sketches: [Sketch]) -> List<Buffer> {
   sketches.map(one => buffer(one.size, one.modes.map(mode => mode.name).join(" "), one.alignment))
 }
+
+pub fn Sketch.is_live_in(self, mode: Mode) -> Bool { @modes.is_empty() or @modes.has(mode) }
+
+// The model tries every address for every buffer, and marks the bytes that each mode has taken.
+pub fn can_fit(sketches: [Sketch], free: [Int], taken: [(Mode, Int)]) -> Bool {
+  sketch = sketches.first() else return true
+  modes = Mode.all.filter(mode => sketch.is_live_in(mode))
+  for start in free {
+    bytes = List.filled_by(Int(sketch.size), offset => start + offset)
+    if start % Int(sketch.alignment) != 0 or not bytes.all(byte => free.has(byte)) { continue }
+    wanted = modes.flat_map(mode => bytes.map(byte => (mode, byte)))
+    if wanted.any(cell => taken.has(cell)) { continue }
+    if can_fit(sketches[1..], free, wanted + taken) { return true }
+  }
+
+  false
+}

@@ -1,4 +1,4 @@
-import ./samples { Mode, Sketch, buffer, buffers_of, problem_in }
+import ./samples { Sketch, buffer, buffers_of, can_fit, problem_in }
 
 fn saving(outcome: Outcome) -> i128? {
   :fits(plan) = outcome else return none
@@ -34,21 +34,6 @@ test "the top of a 64-bit address space can be filled, but not passed" {
   top = Span.at(u64.max_value() - 15, 16)
   expect saving(best_plan(problem_in(top, [buffer(16, "run", alignment: 16)]))) == 0
   expect best_plan(problem_in(top, [buffer(u64.max_value(), "", alignment: 1 << 63)])) is :over(_)
-}
-
-// The model tries every address for every buffer, and marks the bytes that each mode has taken.
-fn can_fit(sketches: [Sketch], free: [Int], taken: [(Mode, Int)]) -> Bool {
-  sketch = sketches.first() else return true
-  modes = Mode.all.filter(mode => sketch.modes.is_empty() or sketch.modes.has(mode))
-  for start in free {
-    bytes = List.filled_by(Int(sketch.size), offset => start + offset)
-    if start % Int(sketch.alignment) != 0 or not bytes.all(byte => free.has(byte)) { continue }
-    wanted = modes.flat_map(mode => bytes.map(byte => (mode, byte)))
-    if wanted.any(cell => taken.has(cell)) { continue }
-    if can_fit(sketches[1..], free, wanted + taken) { return true }
-  }
-
-  false
 }
 
 type FewSketches = List<Sketch> where it.size <= 4
