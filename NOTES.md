@@ -16,7 +16,7 @@
 ## Other rules
 - "Over" is how much longer the region's largest free span would have to be. It can exceed a mode's shortfall, since a buffer can't be split around fixed bytes.
 - If any region has no fit, only such regions are reported.
-- Among plans that fit, the search prefers the one that occupies the fewest bytes. It doesn't try to leave buffers where they were.
+- The saving isn't always the largest possible, even for two buffers. Each buffer gets the lowest address that suits it in the first free span with room, and of the orders tried, one that occupies the fewest bytes is kept. The search doesn't try to leave buffers where they were.
 - The bytes saved are the buffers' sizes less the bytes that they occupy, even if the firmware already shares some.
 - If modes tie for the most memory, the one declared first is named.
 - A section or a symbol that's only partly inside the regions is refused. One that's wholly outside is ignored, with a warning if it's a writable section.

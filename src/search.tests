@@ -19,6 +19,18 @@ test "buffers share, even if each could have a gap to itself" {
   expect saving(best_plan(problem_in(Span.at(0, 15), buffers, fixed: [Span.at(4, 1)]))) == 4
 }
 
+test "of the orders that fit, one that saves the most is kept" {
+  // In this order they fit too, but share nothing.
+  buffers = [buffer(2, "run"), buffer(4, "run boot"), buffer(4, "boot")]
+  expect saving(best_plan(problem_in(Span.at(0, 16), buffers))) == 2
+}
+
+test "a buffer isn't raised above its first fit, even where that would save more" {
+  problem = problem_in(Span.at(0x1004, 10), [buffer(6, "run"), buffer(3, "boot", alignment: 8)])
+  expect saving(best_plan(problem)) == 2
+  expect Plan.checked(problem, [0x1008, 0x1008])?.bytes_saved() == 3
+}
+
 test "a near miss below the stack is reported as one" {
   buffers = [buffer(4096, "run"), buffer(4100, "run")]
   fixed = [Span.at(8192, 4), Span.at(8200, 1024)]
@@ -56,6 +68,88 @@ test "a few buffers are over by the least that would make them fit" (sketches: F
   :over(over) = best_plan(problem) else return
   expect can_fit(sketches, [0, 1, 2] + bytes_in(4, 9 + Int(over)), [])
   expect not can_fit(sketches, [0, 1, 2] + bytes_in(4, 8 + Int(over)), [])
+}
+
+// Fits of 5, 6, 7 and 8 buffers that the search for larger problems misses. Each has the region's
+// size, and the buffers with addresses that show it.
+fn hard_fits() -> List<(u64, List<(Buffer, u64)>)> {
+  [
+    (
+      45,
+      [
+        (buffer(16, "", 4), 0),
+        (buffer(1, "run update sleep", 8), 16),
+        (buffer(2, "run update sleep", 8), 32),
+        (buffer(11, "run", 2), 34),
+        (buffer(15, "", 1), 17),
+      ],
+    ),
+    (
+      73,
+      [
+        (buffer(20, "boot run", 8), 40),
+        (buffer(6, "boot update sleep", 2), 14),
+        (buffer(20, "boot", 2), 20),
+        (buffer(13, "boot", 16), 0),
+        (buffer(13, "boot run sleep", 2), 60),
+        (buffer(22, "update", 2), 20),
+      ],
+    ),
+    (
+      101,
+      [
+        (buffer(20, "run sleep", 1), 19),
+        (buffer(17, "boot run update", 1), 39),
+        (buffer(22, "run", 8), 56),
+        (buffer(19, "run sleep", 16), 0),
+        (buffer(21, "boot run", 4), 80),
+        (buffer(15, "boot update", 4), 56),
+        (buffer(1, "update sleep", 2), 72),
+      ],
+    ),
+    (
+      76,
+      [
+        (buffer(23, "run", 16), 32),
+        (buffer(12, "run update sleep", 8), 0),
+        (buffer(18, "boot sleep", 2), 22),
+        (buffer(10, "run update sleep", 2), 66),
+        (buffer(10, "boot run", 4), 12),
+        (buffer(8, "boot run update", 1), 58),
+        (buffer(24, "sleep", 8), 40),
+        (buffer(18, "boot update", 8), 40),
+      ],
+    ),
+  ]
+}
+
+test "a hard fit of up to 8 buffers is found, whichever the note lists first" {
+  (size, listed) = hard_fits()[each(0..4)]
+  first = each(0..listed.size)
+  placed = listed[first..] + listed[..first]
+  problem = problem_in(Span.at(0, size), placed.map(one => one.0))
+  expect Plan.checked(problem, placed.map(one => one.1)) is not none
+  expect best_plan(problem) is :fits(_)
+}
+
+// Drops buffers at random addresses where they're safe, and fixes every byte that none landed on.
+fn planted_fit(seed: Int, count: Int) -> Problem {
+  var rng = random.new(seed), buffers = List<Buffer>(), taken = List<Span>()
+  while buffers.size < count {
+    modes = ["boot", "run", "update", "boot run", "run update", "update boot"][rng.below(6)]
+    one = buffer(u64(1 + rng.below(12)), modes, u64(1 << rng.below(4)))
+    span = Span.at(rng.below(64).round_up(Int(one.alignment)), one.size)
+    if every at, other in buffers { not taken[at].overlaps(span) or not other.is_live_with(one) } {
+      buffers.push(one)
+      taken.push(span)
+    }
+  }
+
+  problem_in(Span.at(0, 80), buffers, spans.uncovered(Span.at(0, 80), taken))
+}
+
+test "a fit of 5 to 8 buffers is found among scattered free spans" {
+  expect best_plan(planted_fit(each(0..10), each(5..=8))) is :fits(_)
 }
 
 // Cuts each of several blocks into buffers in a different way for each group of modes, so that a
