@@ -17,7 +17,7 @@ const max_steps = 400_000_000
 // `over` is how many bytes the best plan runs past the end of the largest free span.
 type Outcome = fits(Plan) | over(i128)
 
-pub data Miss { problem: Problem, over: i128 }
+pub data Miss { problem: Problem, over: i128 } where over > 0
 pub type Verdict = fits(List<Plan>) | no_fit(List<Miss>)
 
 // If one region has no fit then no plan is given, because another region's plan may use the bytes
@@ -25,6 +25,13 @@ pub type Verdict = fits(List<Plan>) | no_fit(List<Miss>)
 pub fn plan_regions(problems: [Problem]) -> Verdict {
   claim if result is :fits(plans) {
     plans.size == problems.size and every i, plan in plans { plan.problem == problems[i] }
+  }
+
+  // The misses are exactly the regions where the search found no fit, each with its own figure.
+  claim if result is :no_fit(misses) {
+    misses.size > 0
+      and misses.map(miss => miss.problem) == problems.filter(one => best_plan(one) is :over(_))
+      and every miss in misses { best_plan(miss.problem) is :over(over) and over == miss.over }
   }
 
   var plans = List<Plan>(), misses = List<Miss>()
