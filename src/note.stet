@@ -21,12 +21,31 @@ pub data Reservation { name: Text, span: Span }
 // Bytes of a section that the developer knows to hold nothing.
 pub data Padding { line: Int, span: Span }
 
-pub data Note {
-  regions: List<Region>,
-  modes: Modes,
-  entries: List<Entry>,
-  reservations: List<Reservation>,
-  paddings: List<Padding>,
+pub type Note {
+  pub readonly regions: List<Region>,
+  pub readonly modes: Modes,
+  pub readonly entries: List<Entry>,
+  pub readonly reservations: List<Reservation>,
+  pub readonly paddings: List<Padding>,
+}
+  claim @regions.size > 0 and are_separate(@regions)
+  claim every entry in @entries { names_only(entry, @regions, @modes) }
+
+// Regions are planned one at a time, which is only safe if no two have a byte in common.
+pub spec fn are_separate(regions: [Region]) -> Bool {
+  every i, later in regions {
+    every j in 0..i {
+      regions[j].name != later.name and not regions[j].span.overlaps(later.span)
+    }
+  }
+}
+
+// A buffer in an unknown region would never be planned, and one in an unknown mode never counted.
+spec fn names_only(entry: Entry, regions: [Region], modes: [Text]) -> Bool {
+  (if entry.region is some(region) { regions.has(region) })
+    and (if entry.liveness is :during(wanted) {
+      every mode in wanted { modes.has(mode) }
+    })
 }
 
 // Something that's wrong with the note, or that doesn't match the firmware.
@@ -46,6 +65,8 @@ pub fn parse(text: Str) -> Note {
   // Regions and modes are read first, so that the lines can be in any order.
   var regions = List<Region>(), names = List<Text>()
   for line in lines {
+    invariant are_separate(regions)
+
     match line.keyword {
       "region" => regions.push(line.region(regions))
       "modes" => line.add_modes(edit names)
@@ -62,6 +83,8 @@ pub fn parse(text: Str) -> Note {
 
   var entries = List<Entry>(), reservations = List<Reservation>(), paddings = List<Padding>()
   for line in lines {
+    invariant every entry in entries { names_only(entry, regions, modes) }
+
     match line.keyword {
       "buffer" | "new" => entries.push(line.entry(regions, modes))
       "reserve" => reservations.push(line.reservation(regions))
@@ -87,6 +110,12 @@ fn lines_of(text: Str) -> List<Line> {
 fn Line.mistake(self, take message: Text) -> Mistake { Mistake { line: @number, message } }
 
 fn Line.region(self, earlier: [Region]) -> Region {
+  claim if succeeds {
+    every other in earlier {
+      other.name != result.name and not other.span.overlaps(result.span)
+    }
+  }
+
   [name, start, size] = @operands else fail @mistake("expected region NAME START SIZE")
   span = @span(start, size)
   for other in earlier {
@@ -124,6 +153,8 @@ fn Line.span_inside(self, regions: [Region], start: Str, size: Str) -> Span {
 }
 
 fn Line.entry(self, regions: [Region], modes: [Text]) -> Entry {
+  claim if succeeds { names_only(result, regions, modes) }
+
   label = @operands.first() else fail @mistake("expected a name after {@keyword}")
   options = @options()
   var name = label, source = Source.symbol(none)
