@@ -13,9 +13,67 @@ pub type Survey {
   pub readonly located: List<Located>,
   fixed: List<Span>,
 }
+  claim are_matched(@firmware, @note, @note.entries, @located)
+  claim are_distinct(@located)
   claim every address: i128 {
     covers(@fixed, address) == is_undescribed(@firmware, @note, symbols_of(@located), address)
   }
+
+// Each entry has its buffer, and there are no others.
+pub spec fn are_matched(
+  firmware: Firmware,
+  note: Note,
+  entries: [Entry],
+  located: [Located],
+) -> Bool {
+  located.size == entries.size
+    and every i, one in located { is_match(firmware, note, entries[i], one) }
+}
+
+spec fn is_match(firmware: Firmware, note: Note, entry: Entry, one: Located) -> Bool {
+  buffer = one.buffer
+  buffer.name == entry.name
+    and buffer.alignment == entry.alignment
+    and buffer.liveness == entry.liveness
+    and note.regions.has(one.region)
+    and (if entry.region is some(region) { one.region == region })
+    and match entry.source {
+      :new(size) => buffer.size == size
+        and buffer.old_start is none
+        and one.symbol is none
+        and (entry.region is not none or note.regions.size == 1)
+        and every symbol in firmware.symbols { symbol.name != entry.name }
+      :symbol(address) => one.symbol is some(symbol)
+        and is_only_one(firmware, entry.name, address, symbol)
+        and is_movable(firmware, symbol)
+        and buffer.size == symbol.size
+        and buffer.old_start == symbol.address
+        and (entry.region is not none or one.region.span.contains(symbol.span()))
+    }
+}
+
+spec fn is_only_one(firmware: Firmware, name: Text, address: u64?, symbol: Symbol) -> Bool {
+  firmware.symbols.has(symbol) and every other in firmware.symbols {
+    (other.name == name and (address is none or address == other.address)) == (other == symbol)
+  }
+}
+
+spec fn is_movable(firmware: Firmware, symbol: Symbol) -> Bool {
+  not symbol.is_function and any section in firmware.sections {
+    symbol.section == section.index
+      and section.is_writable
+      and section.span().contains(symbol.span())
+  }
+}
+
+// No variable is described twice, which would give it two addresses.
+spec fn are_distinct(located: [Located]) -> Bool {
+  every i, one in located {
+    every j in 0..i { identity_of(located[j]) != identity_of(one) }
+  }
+}
+
+fn identity_of(one: Located) -> (Text, u64?) { (one.buffer.name, one.buffer.old_start) }
 
 // Whether a byte is in use by something other than the described symbols. A section's bytes count
 // even where no symbol names them, since they may be a stack or a stripped variable.
@@ -111,10 +169,22 @@ fn check_span(kind: Str, name: Str, span: Span, regions: [Region]) {
 }
 
 fn locate_all(firmware: Firmware, note: Note) -> List<Located> {
+  claim if succeeds {
+    are_matched(firmware, note, note.entries, result) and are_distinct(result)
+  }
+
   by_name = firmware.symbols.group_by(symbol => symbol.name)
   var located = List<Located>(), seen = Set<(Text, u64?)>()
-  for entry in note.entries {
+  for at, entry in note.entries {
+    invariant are_matched(firmware, note, note.entries[..at], located)
+    invariant are_distinct(located) and every one in located { seen.has(identity_of(one)) }
+
     namesakes = by_name.get(entry.name) else []
+    prove every symbol in namesakes { firmware.symbols.has(symbol) and symbol.name == entry.name }
+    prove every symbol in firmware.symbols {
+      if symbol.name == entry.name { namesakes.has(symbol) }
+    }
+
     one = match entry.source {
       :new(size) => locate_new(entry, size, namesakes, note.regions)
       :symbol(address) => {
@@ -124,9 +194,8 @@ fn locate_all(firmware: Firmware, note: Note) -> List<Located> {
       }
     }
 
-    if not seen.add((entry.name, one.buffer.old_start)) {
-      fail entry.mistake("{entry.name} is described twice")
-    }
+    prove is_match(firmware, note, entry, one)
+    if not seen.add(identity_of(one)) { fail entry.mistake("{entry.name} is described twice") }
 
     located.push(one)
   }
@@ -147,6 +216,12 @@ fn locate_new(entry: Entry, size: BufferSize, namesakes: [Symbol], regions: [Reg
 }
 
 fn pick_symbol(entry: Entry, address: u64?, namesakes: [Symbol]) -> Symbol {
+  claim if succeeds {
+    namesakes.has(result) and every other in namesakes {
+      (address is none or address == other.address) == (other == result)
+    }
+  }
+
   matches = namesakes.filter(symbol => address is none or address == symbol.address)
   if matches.size > 1 {
     labels = matches.map(symbol => "{symbol.name}@{address_text(symbol.address)}").join(", ")
@@ -158,6 +233,8 @@ fn pick_symbol(entry: Entry, address: u64?, namesakes: [Symbol]) -> Symbol {
 }
 
 fn check_movable(entry: Entry, symbol: Symbol, firmware: Firmware) {
+  claim if succeeds { is_movable(firmware, symbol) }
+
   if symbol.is_function { fail entry.mistake("{entry.name} is a function") }
 
   section = firmware.section_of(symbol)
