@@ -5,9 +5,9 @@ import cli
 import io
 import system
 import ./elf { Elf, Firmware }
+import ./layout
 import ./note { Mistake }
 import ./report
-import ./search
 import ./survey { Survey }
 
 // Plans which of a firmware's buffers can share memory.
@@ -41,7 +41,7 @@ fn report_error(exit_code: u8, message: Str) -> u8 {
 fn main() -> u8 {
   options = cli.read<Options>("overlay") catch e { return cli.report(e) }
   found = read_survey(options) catch e { return report_error(2, e.message) }
-  verdict = search.plan_regions(found.note.regions.map(region => found.problem_in(region)))
+  verdict = layout.plan_firmware(found)
   io.write_stdout(report.text(found, verdict)) catch e {
     return report_error(3, "the report is incomplete: {e.unquoted()}")
   }

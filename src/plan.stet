@@ -51,6 +51,12 @@ pub fn Plan.span_of(self, index: Size) -> Span {
   Span.at(@starts[index], @problem.buffers[index].size)
 }
 
+// Whether the buffer with this index has the byte at `address`.
+pub spec fn Plan.puts(self, index: Int, address: Int) -> Bool {
+  0 <= index < @starts.size
+    and @starts[index] <= address < @starts[index] + @problem.buffers[index].size
+}
+
 // The harm that a plan must never do, told from the memory's side: in any mode, a byte that a live
 // buffer uses is in the region, and belongs to nothing else.
 pub proof fn a_byte_has_one_owner(plan: Plan, mode: Text, address: i128, owner: Size, other: Size) {

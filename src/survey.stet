@@ -105,10 +105,33 @@ pub fn Survey.new(firmware: Firmware, note: Note) -> Survey {
   Survey { firmware, note, located, fixed: fixed_spans(firmware, note, symbols_of(located)) }
 }
 
-pub fn Survey.problem_in(self, region: Region) -> Problem {
-  claim every address: i128 {
-    covers(result.fixed, address) == is_undescribed(@firmware, @note, symbols_of(@located), address)
-  }
+pub spec fn Survey.is_undescribed(self, address: i128) -> Bool {
+  is_undescribed(@firmware, @note, symbols_of(@located), address)
+}
+
+// Returns what has to be planned in each region, in the note's order.
+pub fn Survey.problems(self) -> List<Problem> {
+  claim result.size == @note.regions.size
+  claim every i, problem in result { @is_problem_in(@note.regions[i], problem) }
+
+  @note.regions.map(region => @problem_in(region))
+}
+
+pub spec fn Survey.is_problem_in(self, region: Region, problem: Problem) -> Bool {
+  problem.region == region
+    and problem.modes == @note.modes
+    and (every one in @located { problem.buffers.has(one.buffer) == (one.region == region) })
+    and (every buffer in problem.buffers {
+      any one in @located { one.buffer == buffer }
+    })
+    and (every i, buffer in problem.buffers {
+      every j in 0..i { problem.buffers[j] != buffer }
+    })
+    and every address: i128 { covers(problem.fixed, address) == @is_undescribed(address) }
+}
+
+fn Survey.problem_in(self, region: Region) -> Problem {
+  claim @is_problem_in(region, result)
 
   buffers = @located.filter(one => one.region == region).map(one => one.buffer)
   Problem { region, modes: @note.modes, fixed: @fixed, buffers }

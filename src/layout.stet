@@ -1,0 +1,75 @@
+// Plans a whole firmware. The proofs here join those about one region into the rules of NOTES.md.
+import ./plan { Plan }
+import ./search { Verdict }
+import ./survey { Located, Survey }
+
+pub fn plan_firmware(found: Survey) -> Verdict {
+  claim if result is :fits(plans) { are_plans_for(found, plans) }
+  claim if result is :no_fit(misses) {
+    every miss in misses {
+      found.note.regions.has(miss.problem.region)
+        and found.is_problem_in(miss.problem.region, miss.problem)
+    }
+  }
+
+  search.plan_regions(found.problems())
+}
+
+spec fn are_plans_for(found: Survey, plans: [Plan]) -> Bool {
+  plans.size == found.note.regions.size
+    and every p, plan in plans { found.is_problem_in(found.note.regions[p], plan.problem) }
+}
+
+// Every buffer of the note gets an aligned address, wholly inside the region that it was to go in.
+pub proof fn each_buffer_is_placed(found: Survey, plans: [Plan], one: Located) {
+  require are_plans_for(found, plans), found.located.has(one)
+  claim any plan in plans {
+    plan.problem.region == one.region and any i, start in plan.starts {
+      plan.problem.buffers[i] == one.buffer
+        and start % one.buffer.alignment == 0
+        and one.region.span.start <= start
+        and start + one.buffer.size <= one.region.span.end
+    }
+  }
+
+  prove found.note.regions.has(one.region)
+
+  if found.note.regions.find(one.region) is some(p) {
+    prove plans[p].problem.buffers.has(one.buffer)
+    if plans[p].problem.buffers.find(one.buffer) is some(i) {
+      prove plans[p].starts[i] % one.buffer.alignment == 0
+    }
+  }
+}
+
+// The ith buffer of the pth plan.
+pub spec data Slot { p: Int, i: Int }
+
+spec fn Slot.is_in(self, plans: [Plan]) -> Bool {
+  0 <= @p < plans.size and 0 <= @i < plans[@p].problem.buffers.size
+}
+
+// Only the note's buffers get addresses, and none gets two.
+pub proof fn each_buffer_is_placed_once(found: Survey, plans: [Plan], a: Slot, b: Slot) {
+  require are_plans_for(found, plans), a.is_in(plans), b.is_in(plans)
+  claim any one in found.located { one.buffer == plans[a.p].problem.buffers[a.i] }
+  claim if plans[a.p].problem.buffers[a.i] == plans[b.p].problem.buffers[b.i] { a == b }
+}
+
+// In any mode, a byte that a live buffer uses belongs to nothing that wasn't described, and to no
+// other live buffer, whichever region that's in.
+pub proof fn a_byte_has_one_owner(
+  found: Survey,
+  plans: [Plan],
+  mode: Text,
+  address: i128,
+  a: Slot,
+  b: Slot,
+) {
+  require are_plans_for(found, plans), a.is_in(plans), b.is_in(plans)
+  require plans[a.p].problem.buffers[a.i].is_live_in(mode), plans[a.p].puts(a.i, address)
+  claim not found.is_undescribed(address)
+  claim if plans[b.p].problem.buffers[b.i].is_live_in(mode) and plans[b.p].puts(b.i, address) {
+    a == b
+  }
+}
