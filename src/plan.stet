@@ -1,4 +1,6 @@
 // A plan that is safe to use. The search only proposes addresses, and this module decides.
+part proofs/plan
+
 import ./problem { Buffer, Problem }
 import ./spans { Span, covers }
 
@@ -70,11 +72,50 @@ pub proof fn a_byte_has_one_owner(plan: Plan, mode: Text, address: i128, owner: 
 
 pub fn Plan.spans(self) -> List<Span> { List.filled_by(@starts.size, index => @span_of(index)) }
 
+spec fn Plan.is_occupied(self, address: Int) -> Bool {
+  any i in 0..@starts.size { @puts(i, address) }
+}
+
+// Counts the region's bytes one by one, so it's plain that a shared byte counts once.
+pub spec fn Plan.count_occupied(self) -> Int {
+  range_list(@problem.region.span.start, @problem.region.span.end)
+    .count(address => @is_occupied(address))
+}
+
 // How many fewer bytes the buffers take than they would with no sharing.
 pub fn Plan.bytes_saved(self) -> i128 {
+  claim result == @problem.buffers.sum(buffer => buffer.size) - @count_occupied()
+
+  prove every address: i128 { covers(@spans(), address) == @is_occupied(address) }
   @problem.buffers.sum(buffer => i128(buffer.size)) - spans.covered_size(@spans())
 }
 
 pub fn Plan.free_spans(self) -> List<Span> {
-  spans.uncovered(@problem.region.span, @problem.fixed + @spans())
+  spec region = @problem.region.span
+  claim result.sum(span => span.size())
+    == region.size()
+      - spans.count_covered(@problem.fixed, region.start, region.end)
+      - @count_occupied()
+
+  taken = @problem.fixed + @spans()
+  prove every address: i128 {
+    covers(taken, address) == (covers(@problem.fixed, address) or @is_occupied(address))
+  }
+
+  proof count_both(self, taken, region.end)
+  spans.uncovered(@problem.region.span, taken)
+}
+
+// The saving is real: that many more bytes are left free than if no buffer shared any.
+pub proof fn saved_bytes_are_free(plan: Plan) {
+  spec room = plan.problem.region.span.size() - plan.problem.fixed_size()
+  spec left_unshared = room - plan.problem.buffers.sum(buffer => buffer.size)
+  claim plan.free_spans().sum(span => span.size()) == left_unshared + plan.bytes_saved()
+}
+
+// A mode's total is no overestimate. If it's more than the region has, then no plan exists.
+pub proof fn no_plan_beats_a_total(plan: Plan, mode: Text) {
+  claim plan.problem.fixed_size() + plan.problem.need_in(mode) <= plan.problem.region.span.size()
+
+  count_each_buffer(plan, mode, plan.starts.size)
 }

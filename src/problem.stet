@@ -42,11 +42,15 @@ pub fn Buffer.is_live_with(self, other: Buffer) -> Bool {
 pub fn Problem.free_spans(self) -> List<Span> { spans.uncovered(@region.span, @fixed) }
 
 pub fn Problem.fixed_size(self) -> i128 {
+  claim result == spans.count_covered(@fixed, @region.span.start, @region.span.end)
+
   @region.span.size() - @free_spans().sum(span => span.size())
 }
 
 // The bytes that a mode's buffers need, with no padding. No plan can give them fewer.
 pub fn Problem.need_in(self, mode: Str) -> i128 {
+  claim result == @buffers.filter(buffer => buffer.is_live_in(mode)).sum(buffer => buffer.size)
+
   @buffers.sum(buffer => if buffer.is_live_in(mode) { i128(buffer.size) } else { 0 })
 }
 

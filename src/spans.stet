@@ -1,4 +1,5 @@
 // Runs of addresses. They're i128s, so that no sum of an ELF file's 64-bit numbers can overflow.
+part proofs/spans
 
 // The bytes from `start` up to, but not including, `end`.
 pub data Span { start: i128, end: i128 } where 0 <= start <= end
@@ -36,8 +37,14 @@ pub fn address_text(address: i128) -> Text {
   if high == 0 { "0x{low.hex(8)}" } else { "0x{high.hex(8)}{low.hex(8)}" }
 }
 
-pub spec fn covers(spans: [Span], address: i128) -> Bool {
-  any span in spans { span.has(address) }
+pub spec fn covers(spans: [Span], address: Int) -> Bool {
+  any span in spans { span.start <= address < span.end }
+}
+
+// Goes through the addresses from `start` up to `end` one by one, and counts those that are
+// covered.
+pub spec fn count_covered(spans: [Span], start: Int, end: Int) -> Int {
+  range_list(start, end).count(address => covers(spans, address))
 }
 
 // Returns the parts of `whole` that none of `taken` covers, lowest first. The spans in `taken` may
@@ -47,26 +54,52 @@ pub fn uncovered(whole: Span, taken: [Span]) -> List<Span> {
     covers(result, address) == (whole.has(address) and not covers(taken, address))
   }
 
+  claim result.sum(part => part.size())
+    == whole.size() - count_covered(taken, whole.start, whole.end)
+
   inside = taken.filter(span => span.overlaps(whole)).sorted_by(span => span.start)
   var parts = List<Span>(), next = whole.start
   for at, span in inside {
     invariant whole.start <= next
+    invariant parts.sum(part => part.size())
+        + count_covered(taken, whole.start, min(next, whole.end))
+      == min(next, whole.end) - whole.start
     invariant every done in inside[..at] { done.end <= next }
     invariant every address: i128 {
       covers(parts, address)
         == (whole.has(address) and address < next and not covers(inside, address))
     }
 
+    spec reached = min(next, whole.end)
+    spec resumed = max(reached, span.start)
+    proof count_run(taken, whole.start, reached, resumed, false)
+    proof count_run(taken, whole.start, resumed, max(resumed, min(span.end, whole.end)), true)
     if next < span.start { parts.push(Span { start: next, end: span.start }) }
     next = max(next, span.end)
   }
 
+  proof count_run(taken, whole.start, min(next, whole.end), whole.end, false)
   if next < whole.end { parts.push(Span { start: next, end: whole.end }) }
   parts
 }
 
 // Counts the bytes that lie in at least one of the spans.
 pub fn covered_size(spans: [Span]) -> i128 {
+  claim every start: i128, end: i128 {
+    if start <= end and every span in spans { start <= span.start and span.end <= end } {
+      result == count_covered(spans, start, end)
+    }
+  }
+
+  prove every start: i128, end: i128 {
+    if start <= end and every span in spans { start <= span.start and span.end <= end } {
+      count_covered(spans, start, end)
+        == count_covered(spans, 0, spans.map(span => span.end).max() else 0)
+    }
+  } by {
+    count_anywhere(spans, start, end, 0, spans.map(span => span.end).max() else 0)
+  }
+
   end = spans.map(span => span.end).max() else return 0
   end - uncovered(Span { start: 0, end }, spans).sum(part => part.size())
 }
