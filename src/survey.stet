@@ -92,8 +92,33 @@ spec fn is_left_in(section: Section, note: Note, described: [Symbol], address: i
     and not (any padding in note.paddings { padding.span.has(address) })
 }
 
+// Each symbol and each section is wholly inside the regions, or wholly outside.
+spec fn is_in_bounds(firmware: Firmware, regions: [Region]) -> Bool {
+  (every symbol in firmware.symbols { is_on_one_side(symbol.span(), regions) })
+    and every section in firmware.sections { is_on_one_side(section.span(), regions) }
+}
+
+spec fn is_on_one_side(span: Span, regions: [Region]) -> Bool {
+  (every region in regions { not region.span.overlaps(span) }) or every address: i128 {
+    if span.has(address) {
+      any region in regions { region.span.has(address) }
+    }
+  }
+}
+
+spec fn holds_nothing(firmware: Firmware, span: Span) -> Bool {
+  (every symbol in firmware.symbols { not symbol.span().overlaps(span) })
+    and every section in firmware.sections {
+      not (section.is_thread_local and section.span().overlaps(span))
+    }
+}
+
 pub fn Survey.new(firmware: Firmware, note: Note) -> Survey {
   claim if succeeds { result.firmware == firmware and result.note == note }
+  claim if succeeds { firmware.is_linked and is_in_bounds(firmware, note.regions) }
+  claim if succeeds {
+    every padding in note.paddings { holds_nothing(firmware, padding.span) }
+  }
 
   if not firmware.is_linked {
     fail Mistake { line: none, message: "the ELF file isn't linked, so it has no addresses yet" }
@@ -166,6 +191,8 @@ fn spans_left_in(section: Section, note: Note, described: [Symbol]) -> List<Span
 }
 
 fn check_padding(padding: Padding, firmware: Firmware) {
+  claim fails == not holds_nothing(firmware, padding.span)
+
   if firmware.symbols.first_where(symbol => symbol.span().overlaps(padding.span)) is some(owner) {
     fail Mistake { line: padding.line, message: "{owner.name} is there, so it isn't padding" }
   }
@@ -180,11 +207,15 @@ fn check_padding(padding: Padding, firmware: Firmware) {
 
 // Something that is only partly inside the regions shows that they're wrong for this firmware.
 fn check_bounds(firmware: Firmware, regions: [Region]) {
+  claim if succeeds { is_in_bounds(firmware, regions) }
+
   for symbol in firmware.symbols { check_span("symbol", symbol.name, symbol.span(), regions) }
   for section in firmware.sections { check_span("section", section.name, section.span(), regions) }
 }
 
 fn check_span(kind: Str, name: Str, span: Span, regions: [Region]) {
+  claim if succeeds { is_on_one_side(span, regions) }
+
   region = regions.first_where(region => region.span.overlaps(span)) else return
   outside = spans.uncovered(span, regions.map(one => one.span)).first() else return
   message = "{kind} {name} is partly in {region.name}, but {outside.range_text()} is in no region"
