@@ -20,6 +20,55 @@ test "a Thumb function's low bit isn't part of its address" {
     == [Symbol { ..handler, address: 0x2000 }]
 }
 
+// Where some fields lie in a little32 file. Its segments follow the header, and then its symbols.
+const file_kind_at = 16
+const machine_at = 18
+const segment_kind_at = 52
+const segment_run_address_at = 60
+const segment_memory_size_at = 72
+const first_symbol_kind_at = 80  // This holds if it has no segments.
+
+fn read_patched(firmware: Firmware, at: Size, byte: u8) -> Firmware {
+  var file = elf_file(firmware)
+  file[at] = byte
+  Elf.read(file)
+}
+
+test "only Arm and MIPS drop a function's low bit" {
+  handler = Symbol { ..symbol("handler", 0x2001, 8, 2), is_function: true }
+  firmware = Firmware { ..radio(), symbols: [handler] }
+  (mips, x86) = (u8(8), u8(3))
+  expect read_patched(firmware, machine_at, mips).symbols[0].address == 0x2000
+  expect read_patched(firmware, machine_at, x86).symbols[0].address == 0x2001
+}
+
+test "a position-independent file counts as linked" {
+  expect read_patched(radio(), file_kind_at, 3).is_linked
+}
+
+table SymbolKind | code: u8 | is_read: Bool {
+  untyped        | 0        | true
+  variable       | 1        | true
+  section_name   | 3        | false
+  file_name      | 4        | false
+  common         | 5        | true
+  thread_local   | 6        | false
+}
+
+test "a symbol is read only if its value is the address of something" {
+  kind = each(SymbolKind.all)
+  firmware = Firmware { ..radio(), symbols: [symbol("a", 0x2000, 4, 2)] }
+  expect read_patched(firmware, first_symbol_kind_at, 0x10 | kind.code).symbols
+    == if kind.is_read { firmware.symbols } else { [] }
+}
+
+test "a load image is the stored bytes of a segment that runs elsewhere" {
+  firmware = Firmware { ..radio(), load_images: [LoadImage { address: 0x500, size: 0x10 }] }
+  expect read_patched(firmware, segment_memory_size_at, 0xff) == firmware
+  expect read_patched(firmware, segment_run_address_at, 0).load_images.is_empty()
+  expect read_patched(firmware, segment_kind_at, 4).load_images.is_empty()  // 4 is a note.
+}
+
 test "undefined symbols and those of sections outside memory are left out" {
   symbols = [symbol("undefined", 0x2000, 4, 0), symbol("debug", 0x2000, 4, 5)]
   expect Elf.read(elf_file(Firmware { ..radio(), symbols })).symbols.is_empty()
