@@ -1,7 +1,7 @@
 // These tests run the real main, with the real Go code, on generated ELF files.
 import system { FakeDisk, FakeEnv, FakeLog, FakeStdout }
 import ./boards { Banks, Board, Ram, addresses, crowded_banks, live_text }
-import ./elf_files { Flavor, elf_file, radio }
+import ./elf_files { Flavor, elf_file, radio, section }
 import ./samples { Mode, can_fit }
 
 with Env = FakeEnv.new(),
@@ -18,9 +18,9 @@ const radio_note = """
 
   """
 
-fn run_on(file: [u8], text: Str) -> u8 {
+fn run_on(file: [u8], text: [u8]) -> u8 {
   Fs.files["radio.elf"] = copy file
-  Fs.files["radio.note"] = copy text.bytes
+  Fs.files["radio.note"] = copy text
   Env.arguments = ["radio.elf", "radio.note"]
   main()
 }
@@ -128,6 +128,21 @@ test "warnings come just before the verdict" {
   expect Stdout.out.ends_with(
     "moving or sharing it loses.\n\nEverything fits. Sharing saves 1,536 bytes.\n"
   )
+}
+
+test "every warning is printed, even if there's no fit" {
+  firmware = Firmware { ..radio(), sections: radio().sections + [section(4, ".ccm", 0x8000, 16)] }
+  extra = "buffer settings align 4\nnew fft size 4K align 4"
+  expect run_on(elf_file(firmware), radio_note + extra) == 1
+  expect Stdout.out.contains("\nWarning: section .ccm")
+    and Stdout.out.contains("\nWarning: settings")
+}
+
+test "a note that isn't text is refused" {
+  expect run_on(elf_file(radio()), concat([radio_note, "# ", [0xff]])) == 2
+  expect Stdout.out == ""
+    and Log.lines.size == 1
+    and Log.lines[0].starts_with("overlay: radio.note: ")
 }
 
 test "a mistake in the note is reported with its line" {

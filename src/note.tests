@@ -33,6 +33,14 @@ test "buffers, regions and modes are read, in any order" {
   ]
 }
 
+test "a comment runs from the first # to the end of its line" {
+  expect parse(preamble + "buffer rx align 4 # live run # for now").entries[0].liveness == :always
+}
+
+test "a region may end with the last 64-bit address" {
+  expect refusal(preamble + "region TOP 0xfffffffffffffff0 16") is none
+}
+
 test "a number reads back in either base" (number: u64) {
   expect parse_quantity("{number}") == number and parse_quantity("0x{number.hex(1)}") == number
 }
@@ -52,9 +60,12 @@ table Slip       | line: Str                              | message: Str {
   short_reserve  | "reserve 0x2000 4"                     | "expected reserve NAME START SIZE"
   stray_reserve  | "reserve stack 0x2ff0 32"              | "0x00003000-0x0000300f is in no region"
   short_padding  | "padding 0x2000"                       | "expected padding START SIZE"
+  stray_padding  | "padding 0x1fff 2"                     | "0x00001fff-0x00001fff is in no region"
+  bad_number     | "region CCM 010 4"                     | "expected a 64-bit number such as 512, 0x200 or 4K, but found 010"
   no_modes       | "modes"                                | "expected modes NAME..."
   same_mode      | "modes run"                            | "there's already a mode named run"
   always_mode    | "modes always"                         | "a mode can't be named always"
+  comma_mode     | "modes a,b"                            | "a mode can't be named a,b"
   no_name        | "buffer"                               | "expected a name after buffer"
   no_align       | "buffer rx live run"                   | "rx needs an align"
   zero_align     | "buffer rx align 0"                    | "0 isn't a power of two"
@@ -66,6 +77,7 @@ table Slip       | line: Str                              | message: Str {
   spaced_modes   | "buffer rx align 4 live run boot"      | "expected size, align, live or in, but found boot"
   empty_mode     | "buffer rx align 4 live run,"          | "expected a mode on each side of a comma"
   unknown_mode   | "buffer rx align 4 live run,rnu"       | "there's no mode named rnu"
+  unknown_third  | "buffer rx align 4 live boot,run,rnu"  | "there's no mode named rnu"
   unknown_region | "buffer rx align 4 in CCM"             | "there's no region named CCM"
   resized        | "buffer rx size 4 align 4"             | "only a new buffer takes a size, since the ELF file gives the others"
 }

@@ -149,7 +149,7 @@ fn planted_fit(seed: Int, count: Int) -> Problem {
 }
 
 test "a fit of 5 to 8 buffers is found among scattered free spans" {
-  expect best_plan(planted_fit(each(0..10), each(5..=8))) is :fits(_)
+  expect best_plan(planted_fit(each(0..40), each(5..=8))) is :fits(_)
 }
 
 // Cuts each of several blocks into buffers in a different way for each group of modes, so that a

@@ -18,9 +18,11 @@ test "bytes that are already shared are pointed out, unless that's safe" {
   expect warnings_for(firmware, rx + "buffer twin align 1 live run,update")
     == ["twin already shares bytes with rx, and both can be live at once."]
   expect warnings_for(firmware, rx + "buffer twin align 1 live update").is_empty()
+  expect warnings_for(firmware, rx + "buffer tx align 4\nbuffer twin align 1").size == 1
 }
 
 test "writable memory outside the regions is pointed out" {
   firmware = Firmware { ..radio(), sections: radio().sections + [section(4, ".ccm", 0x8000, 16)] }
   expect warnings_for(firmware, "") == ["section .ccm, at 0x00008000-0x0000800f, is in no region."]
+  expect warnings_for(firmware, "region CCM 0x8000 16").is_empty()
 }
