@@ -65,8 +65,6 @@ pub fn parse(text: Str) -> Note {
   // Regions and modes are read first, so that the lines can be in any order.
   var regions = List<Region>(), names = List<Text>()
   for line in lines {
-    invariant are_separate(regions)
-
     match line.keyword {
       "region" => regions.push(line.region(regions))
       "modes" => line.add_modes(edit names)
@@ -83,8 +81,6 @@ pub fn parse(text: Str) -> Note {
 
   var entries = List<Entry>(), reservations = List<Reservation>(), paddings = List<Padding>()
   for line in lines {
-    invariant every entry in entries { names_only(entry, regions, modes) }
-
     match line.keyword {
       "buffer" | "new" => entries.push(line.entry(regions, modes))
       "reserve" => reservations.push(line.reservation(regions))

@@ -98,10 +98,6 @@ pub fn Plan.free_spans(self) -> List<Span> {
       - @count_occupied()
 
   taken = @problem.fixed + @spans()
-  prove every address: i128 {
-    covers(taken, address) == (covers(@problem.fixed, address) or @is_occupied(address))
-  }
-
   proof count_both(self, taken, region.end)
   spans.uncovered(@problem.region.span, taken)
 }

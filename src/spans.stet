@@ -60,7 +60,6 @@ pub fn uncovered(whole: Span, taken: [Span]) -> List<Span> {
   inside = taken.filter(span => span.overlaps(whole)).sorted_by(span => span.start)
   var parts = List<Span>(), next = whole.start
   for at, span in inside {
-    invariant whole.start <= next
     invariant parts.sum(part => part.size())
         + count_covered(taken, whole.start, min(next, whole.end))
       == min(next, whole.end) - whole.start

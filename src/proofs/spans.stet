@@ -32,7 +32,7 @@ proof fn count_wider(spans: [Span], low: Int, start: Int, end: Int, high: Int) {
   require every span in spans { start <= span.start and span.end <= end }
   claim count_covered(spans, low, high) == count_covered(spans, start, end)
 
-  count_run(spans, low, low, start, false)
-  range_list_join(low, start, end)
-  count_run(spans, low, end, high, false)
+  count_run(spans, low, low, start, false)  // Nothing is covered below the range,
+  range_list_join(low, start, end)          // so the count begins there,
+  count_run(spans, low, end, high, false)   // and nothing above it adds any.
 }
