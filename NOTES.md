@@ -4,6 +4,7 @@
 - **Can two modes be active at once?** Taken as no. A buffer whose contents outlast a change of mode has to list both modes, and two jobs that can run side by side need a mode of their own.
 - **Is memory that no section or symbol covers free?** Taken as yes, or nothing could ever be added. A stack or a heap that the ELF file doesn't show has to be reserved in the note.
 - **May undescribed variables move?** Taken as no, since their alignment is unknown. A relink that packs them closer could fit where this program finds no fit.
+- **Can all damage to an ELF file be refused, as rule 6 asks?** No, since it has no checksum. Damage that leaves a well-formed file, such as a changed size, is read as it stands.
 
 ## Rules that must always hold
 1. Two buffers that can be live together never share a byte.
