@@ -51,3 +51,8 @@ check 2 'padding 0x20000000 4' '.tdata is there, and holds thread-local variable
 
 # Neither that variable nor the sections for debuggers take any memory at address 0.
 check 0 'region ITCM 0 64\nnew a size 64 align 1 in ITCM' '  a       0x00000000'
+
+# A chip's tightly coupled memory often begins at 0, and a heap there has no address to show for it.
+sed 's/\.heap (COPY) :\(.*\) > RAM/.heap 0 (COPY) :\1/' firmware.ld > tcm.ld
+ld -T tcm.ld firmware.o -o firmware.elf
+check 0 'region TCM 0 1K\nnew a size 512 align 1 in TCM' '  a       0x00000200'
