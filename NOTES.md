@@ -21,7 +21,7 @@
 - The bytes saved are the buffers' sizes less the bytes that they occupy, even if the firmware already shares some.
 - If modes tie for the most memory, the one declared first is named.
 - A section or a symbol that's only partly inside the regions is refused. One that's wholly outside is ignored, with a warning if it's a writable section.
-- A section is in memory if it's marked as allocated, or has an address other than 0, as a linker script's `(COPY)` stack or heap does.
+- A section is in memory if it's marked as allocated or writable, has an address other than 0, or holds a symbol that has a size. That takes in a linker script's `(COPY)` stack or heap. One at address 0 with none of those signs looks like debugging data, and has to be reserved.
 - A described buffer has to have a size, and lie in a writable section. Without `in`, it has to lie wholly in one region. Functions and thread-local variables can't be described.
 - A described buffer with initial contents, or one that already shares bytes with a variable that can be live with it, is planned anyway, with a warning.
 - Stripped files and unlinked object files are refused.

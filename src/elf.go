@@ -7,6 +7,7 @@ import (
 	"errors"
 	"fmt"
 	"io"
+	"slices"
 	"strings"
 )
 
@@ -25,14 +26,15 @@ func Read(file []byte) (firmware Firmware, err error) {
 	if err != nil {
 		return Firmware{}, explain(err)
 	}
-	symbols, err := symbolsInMemory(parsed)
+	symbols, err := symbolsWithAddresses(parsed)
 	if err != nil {
 		return Firmware{}, explain(err)
 	}
+	inMemory := findMemory(parsed, symbols)
 	return Firmware{
 		IsLinked:   parsed.Type == elf.ET_EXEC || parsed.Type == elf.ET_DYN,
-		Sections:   sectionsInMemory(parsed),
-		Symbols:    symbols,
+		Sections:   sectionsInMemory(parsed, inMemory),
+		Symbols:    symbolsInMemory(symbols, inMemory),
 		LoadImages: loadImages(parsed),
 	}, nil
 }
@@ -47,15 +49,29 @@ func explain(err error) error {
 	return fmt.Errorf("it's damaged: %s", asText(err.Error()))
 }
 
-// A linker script's (COPY) sections have an address but no ALLOC flag, and Arm's scripts keep the
-// stack and the heap in them. Sections that are only for tools, such as .debug_info, have neither.
-func isInMemory(section *elf.Section) bool {
-	return section.Flags&elf.SHF_ALLOC != 0 || section.Addr != 0
+// Says, for each section, whether it takes up memory. A linker script's (COPY) sections have no
+// ALLOC flag, and Arm's scripts keep the stack and the heap in them. So any sign of memory will do.
+// Sections that are only for tools, such as .debug_info, show none.
+func findMemory(file *elf.File, symbols []Symbol) []bool {
+	inMemory := make([]bool, len(file.Sections))
+	for index, section := range file.Sections {
+		inMemory[index] = section.Flags&(elf.SHF_ALLOC|elf.SHF_WRITE) != 0 || section.Addr != 0
+	}
+	for _, symbol := range symbols {
+		if symbol.Section == nil || symbol.Size == 0 {
+			continue
+		}
+		kind := file.Sections[*symbol.Section].Type
+		if kind == elf.SHT_PROGBITS || kind == elf.SHT_NOBITS {
+			inMemory[*symbol.Section] = true
+		}
+	}
+	return inMemory
 }
 
-func sectionsInMemory(file *elf.File) (sections []Section) {
+func sectionsInMemory(file *elf.File, inMemory []bool) (sections []Section) {
 	for index, section := range file.Sections {
-		if isInMemory(section) {
+		if inMemory[index] {
 			sections = append(sections, Section{
 				Index:         uint32(index),
 				Name:          asText(section.Name),
@@ -70,7 +86,13 @@ func sectionsInMemory(file *elf.File) (sections []Section) {
 	return sections
 }
 
-func symbolsInMemory(file *elf.File) (symbols []Symbol, err error) {
+func symbolsInMemory(symbols []Symbol, inMemory []bool) []Symbol {
+	return slices.DeleteFunc(symbols, func(symbol Symbol) bool {
+		return symbol.Section != nil && !inMemory[*symbol.Section]
+	})
+}
+
+func symbolsWithAddresses(file *elf.File) (symbols []Symbol, err error) {
 	all, err := file.Symbols()
 	if err != nil {
 		return nil, err
@@ -95,9 +117,6 @@ func symbolsInMemory(file *elf.File) (symbols []Symbol, err error) {
 			index := uint32(symbol.Section)
 			if int(index) >= len(file.Sections) {
 				return nil, fmt.Errorf("the section of %q doesn't exist", symbol.Name)
-			}
-			if !isInMemory(file.Sections[index]) {
-				continue
 			}
 			section = &index
 		}
