@@ -47,6 +47,11 @@ ld -s -T "$example/sensor.ld" sensor.o -o stripped.elf
 expect_exit 2 "$PROGRAM" stripped.elf sensor.note
 expect_text err 'it has no symbols'
 
+# This is the other half of a stripped file. It doesn't show that .data is loaded after the code.
+objcopy --only-keep-debug sensor.elf sensor.debug
+expect_exit 2 "$PROGRAM" sensor.debug flash.note
+expect_text err 'it has symbols but no code'
+
 expect_exit 3 sh -c '"$PROGRAM" sensor.elf sensor.note > /dev/full'
 
 echo 'not firmware' > text
