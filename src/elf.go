@@ -30,6 +30,9 @@ func Read(file []byte) (firmware Firmware, err error) {
 	if err != nil {
 		return Firmware{}, explain(err)
 	}
+	if hasLostItsCode(parsed) {
+		return Firmware{}, errors.New("it has symbols but no code, so use the file that the linker wrote")
+	}
 	inMemory := findMemory(parsed, symbols)
 	return Firmware{
 		IsLinked:   parsed.Type == elf.ET_EXEC || parsed.Type == elf.ET_DYN,
@@ -47,6 +50,21 @@ func explain(err error) error {
 		return errors.New("it's cut short")
 	}
 	return fmt.Errorf("it's damaged: %s", asText(err.Error()))
+}
+
+// A copy that's made for a debugger still lists the sections of code, but has emptied them all. It
+// no longer shows which other sections have contents, or where those are loaded.
+func hasLostItsCode(file *elf.File) bool {
+	listsCode := false
+	for _, section := range file.Sections {
+		if section.Flags&elf.SHF_EXECINSTR != 0 {
+			if section.Type != elf.SHT_NOBITS && section.Size > 0 {
+				return false
+			}
+			listsCode = true
+		}
+	}
+	return listsCode
 }
 
 // Says, for each section, whether it takes up memory. A linker script's (COPY) sections have no
