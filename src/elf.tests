@@ -93,3 +93,12 @@ test "a file that's cut short anywhere is refused" {
     expect Elf.read(file[..size]) fails glue.LibraryError { message: "it's cut short" }
   }
 }
+
+test "a file whose header for .bss has been wiped is refused" {
+  var file = elf_file(radio())
+  start = file.size - 3 * 40  // Only the headers of the symbols and their names come after it.
+  for at in start..start + 40 { file[at] = 0 }
+  expect Elf.read(file) fails glue.LibraryError {
+    message: "it's damaged: the header of section 3 is blank",
+  }
+}
