@@ -172,6 +172,15 @@ test "a damaged byte anywhere in the ELF file gives a report or a refusal" {
   }
 }
 
+test "a wiped block anywhere in the ELF file never makes room in a full RAM" {
+  file = elf_file(radio(), each(Flavor.all))
+  for start in 0..file.size {
+    var damaged = copy file
+    for at in start..min(start + 64, file.size) { damaged[at] = 0 }
+    expect run_on(damaged, "region RAM 0x2000 4K\nmodes run\nnew a size 1 align 1") is 1 | 2
+  }
+}
+
 // The report's lines about one region, with single spaces between their words.
 fn part_for(region: Str) -> Text? {
   printed = Stdout.out.utf8_lossy()
