@@ -25,5 +25,6 @@
 - A described buffer has to have a size, and lie in a writable section. Without `in`, it has to lie wholly in one region. Functions and thread-local variables can't be described.
 - A described buffer with initial contents, or one that already shares bytes with a variable that can be live with it, is planned anyway, with a warning.
 - Stripped files, unlinked object files and copies that keep the symbols but not the code, such as a .debug file, are refused.
+- A blank section header, other than the first, counts as damage.
 - Regions can't overlap, reservations and padding have to lie inside them, and padding can't cover a variable, a function or any part of a thread-local section.
 - An alignment is a power of two, and has to be given. A number with a leading zero is refused, since a linker script would read it as octal.

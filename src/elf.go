@@ -26,6 +26,9 @@ func Read(file []byte) (firmware Firmware, err error) {
 	if err != nil {
 		return Firmware{}, explain(err)
 	}
+	if err := checkHeaders(parsed); err != nil {
+		return Firmware{}, explain(err)
+	}
 	symbols, err := symbolsWithAddresses(parsed)
 	if err != nil {
 		return Firmware{}, explain(err)
@@ -50,6 +53,16 @@ func explain(err error) error {
 		return errors.New("it's cut short")
 	}
 	return fmt.Errorf("it's damaged: %s", asText(err.Error()))
+}
+
+// A linker leaves only the first header blank. Any other once told of memory that may be in use.
+func checkHeaders(file *elf.File) error {
+	for index, section := range file.Sections {
+		if index > 0 && section.Type == elf.SHT_NULL {
+			return fmt.Errorf("the header of section %d is blank", index)
+		}
+	}
+	return nil
 }
 
 // A copy that's made for a debugger still lists the sections of code, but has emptied them all. It
