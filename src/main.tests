@@ -1,7 +1,7 @@
 // These tests run the real main, with the real Go code, on generated ELF files.
 import system { FakeDisk, FakeEnv, FakeLog, FakeStdout }
 import ./boards { Banks, Board, Ram, addresses, crowded_banks, live_text }
-import ./elf_files { Flavor, elf_file, radio, section }
+import ./elf_files { Flavor, elf_file, radio, section, symbol }
 import ./samples { Mode, can_fit }
 
 with Env = FakeEnv.new(),
@@ -121,6 +121,17 @@ test "a fixed span names its largest occupants" {
   lines = "region RAM 0x2000 4K\nmodes run\nreserve stack 0x2f00 0x80\nnew a size 1 align 1"
   expect run_on(elf_file(radio()), lines) == 1
   expect Stdout.out.contains("0x00002000-0x00002fff  4,096  .data, .bss  page, rx, tx and 2 more\n")
+}
+
+test "a variable with no size isn't shown as empty bytes, or taken for padding in silence" {
+  firmware = Firmware { ..radio(), symbols: radio().symbols + [symbol("ticks", 0x2f00, 0, 3)] }
+  expect run_on(elf_file(firmware), radio_note) == 0
+  expect Stdout.out.contains("0x00002f00-0x00002fff   256  .bss     ticks\n")
+
+  expect run_on(elf_file(firmware), radio_note + "padding 0x2f00 8") == 0
+  expect Stdout.out.contains(
+    "\nWarning: the padding on line 6 covers ticks, which has no size and may be a variable.\n"
+  )
 }
 
 test "warnings come just before the verdict" {
