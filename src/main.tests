@@ -134,6 +134,21 @@ test "a variable with no size isn't shown as empty bytes, or taken for padding i
   )
 }
 
+test "padding never takes a symbol's place unless the developer is told, whatever its size" {
+  (address, size) = (u64(each(0x2f0c..0x2f16)), u64(each(0, 1, 3)))
+  home: u32? = if each(true, false) { 3 } else { none }
+  ticks = symbol("ticks", address, size, home)
+  file = elf_file(Firmware { ..radio(), symbols: radio().symbols + [ticks] })
+  expect run_on(file, radio_note) == 0 and not Stdout.out.contains("no symbol")
+
+  Stdout.out = ""
+  _ = run_on(file, radio_note + "padding 0x2f10 4")
+  warnings = Stdout.out.utf8_lossy().lines().filter(line => line.starts_with("Warning: "))
+  is_told =
+    Log.lines.any(line => line.contains("ticks")) or warnings.any(line => line.contains("ticks"))
+  expect is_told == ([address] + addresses(address, size)).any(byte => 0x2f10 <= byte < 0x2f14)
+}
+
 test "warnings come just before the verdict" {
   expect run_on(elf_file(radio()), radio_note + "buffer settings align 4") == 0
   expect Stdout.out.ends_with(
