@@ -35,6 +35,9 @@ pub fn Section.span(self) -> Span { Span.at(@address, @size) }
 pub fn Symbol.span(self) -> Span { Span.at(@address, @size) }
 pub fn LoadImage.span(self) -> Span { Span.at(@address, @size) }
 
+// The symbols with no size. Most just mark an address, but a variable from assembly looks the same.
+pub fn Firmware.labels(self) -> List<Symbol> { @symbols.filter(symbol => symbol.size == 0) }
+
 pub fn Firmware.section_of(self, symbol: Symbol) -> read Section? {
   @sections.first_where(section => symbol.section == section.index)
 }

@@ -99,12 +99,14 @@ fn fixed_table(found: Survey, problem: Problem) -> Text {
   reserved = found.note.reservations.map(one => Named { name: one.name, span: one.span })
   symbols = found.undescribed_symbols().map(one => Named { name: one.name, span: one.span() })
   sections = found.firmware.sections.map(one => Named { name: one.name, span: one.span() })
+  labels =
+    found.firmware.labels().map(one => Named { name: one.name, span: Span.at(one.address, 1) })
   occupants = (reserved + symbols).sorted_by(one => -one.span.size())
 
   var rows: List<List<Text>> = [["fixed", "size", "section", "holds"]]
   for fixed in spans.uncovered(problem.region.span, problem.free_spans()) {
     section_names = names_in(fixed, sections) else "-"
-    holds = names_in(fixed, occupants) else "no symbol"
+    holds = names_in(fixed, occupants) else names_in(fixed, labels) else "no symbol"
     rows.push([fixed.range_text(), count(fixed.size()), section_names, holds])
   }
 

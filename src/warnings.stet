@@ -15,6 +15,20 @@ pub fn all(found: Survey) -> List<Text> {
     }
   }
 
+  warnings + labels_in_padding(found)
+}
+
+// Refusing these would rule out true padding, which often begins at a label such as _edata.
+fn labels_in_padding(found: Survey) -> List<Text> {
+  labels = found.firmware.labels()
+  var warnings = List<Text>()
+  for padding in found.note.paddings {
+    for label in labels.filter(one => padding.span.has(one.address)) {
+      subject = "the padding on line {padding.line}"
+      warnings.push("{subject} covers {label.name}, which has no size and may be a variable.")
+    }
+  }
+
   warnings
 }
 
