@@ -56,3 +56,28 @@ check 0 'region ITCM 0 64\nnew a size 64 align 1 in ITCM' '  a       0x00000000'
 sed 's/\.heap (COPY) :\(.*\) > RAM/.heap 0 (COPY) :\1/' firmware.ld > tcm.ld
 ld -T tcm.ld firmware.o -o firmware.elf
 check 0 'region TCM 0 1K\nnew a size 512 align 1 in TCM' '  a       0x00000200'
+
+# A plan that's applied with OVERLAY leaves a hole before `samples`, in the middle of `page`.
+cat > overlaid.c <<'END'
+#define IN(name, bytes) __attribute__((section(name), aligned(bytes)))
+unsigned char header[10] IN(".first", 4);
+unsigned char samples[2016] IN(".second", 32);
+unsigned char page[2048] IN(".other", 4);
+END
+cat > overlaid.ld <<'END'
+SECTIONS {
+  OVERLAY 0x20000000 : AT(0x08000000) {
+    .run { *(.first) *(.second) }
+    .update { *(.other) }
+  }
+  /DISCARD/ : { *(.note*) }
+}
+END
+cc -c overlaid.c
+ld -e 0 -T overlaid.ld overlaid.o -o firmware.elf
+buffers='modes update
+buffer header align 4 live run
+buffer samples align 32 live run
+buffer page align 4 live update'
+check 1 "$buffers" '0x2000000a-0x2000001f    22  .run, .update  no symbol'
+check 0 "$buffers\npadding 0x2000000a 22" 'Everything fits. Sharing saves 2,026 bytes.'
