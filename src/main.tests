@@ -2,7 +2,7 @@
 import system { FakeDisk, FakeEnv, FakeLog, FakeStdout }
 import ./boards { Banks, Board, Ram, addresses, crowded_banks, live_text }
 import ./elf_files { Flavor, elf_file, radio, section, symbol }
-import ./samples { Mode, can_fit }
+import ./samples { Mode, Sketch, can_fit }
 
 with Env = FakeEnv.new(),
   Fs, Disk = FakeDisk.new(),
@@ -322,4 +322,29 @@ fn check_report(board: Board) {
     expect Stdout.out.contains(" over: ") and not Stdout.out.contains("shares with")
     expect Stdout.out.ends_with("\nNo fit was found, so no addresses are proposed.\n")
   }
+}
+
+// Each mode has a section at the same address, as the linker's OVERLAY makes them.
+test "overlays that the linker has made still fit, once their holes are called padding" (
+  sketches: List<(Mode, Sketch)>,
+) {
+  var firmware = Firmware { is_linked: true, sections: [], symbols: [], load_images: [] }
+  var lines = "modes boot run update sleep\n", longest: u64 = 1
+  for mode in Mode.all {
+    index = u32(firmware.sections.size + 1)
+    var end: u64 = 0
+    for at, (home, sketch) in sketches {
+      if home != mode { continue }
+      start = u64(Int(end).round_up(Int(sketch.alignment)))
+      if start > end { lines.add("padding {0x2000 + end} {start - end}\n") }
+      lines.add("buffer v{at} align {sketch.alignment} live {mode.name}\n")
+      firmware.symbols.push(symbol("v{at}", 0x2000 + start, sketch.size, index))
+      end = start + sketch.size
+    }
+
+    firmware.sections.push(section(index, ".bss", 0x2000, end))
+    longest = max(longest, end)
+  }
+
+  expect run_on(elf_file(firmware), lines + "region RAM 0x2000 {longest}") == 0
 }
