@@ -26,6 +26,6 @@
 - A described buffer with initial contents, or one that already shares bytes with a variable that can be live with it, is planned anyway, with a warning.
 - Stripped files, unlinked object files and copies that keep the symbols but not the code, such as a .debug file, are refused.
 - A blank section header, other than the first, counts as damage.
-- Regions can't overlap, reservations and padding have to lie inside them, and padding can't cover a symbol that has a size, or any part of a thread-local section.
+- Regions can't overlap, reservations and padding have to lie inside them, and padding can't cover a symbol that has a size, or any part of a thread-local section. The one exception is a described buffer that another section lies over, since a hole in one overlay can fall in another's buffer.
 - A symbol with no size may be a mere label, or a variable written in assembly. Padding over its address is accepted with a warning, and a fixed span that holds nothing else is listed under its name.
 - An alignment is a power of two, and has to be given. A number with a leading zero is refused, since a linker script would read it as octal.

@@ -106,18 +106,28 @@ spec fn is_on_one_side(span: Span, regions: [Region]) -> Bool {
   }
 }
 
-spec fn holds_nothing(firmware: Firmware, span: Span) -> Bool {
-  (every symbol in firmware.symbols { not symbol.span().overlaps(span) })
+// A hole in one overlay may lie in another's described buffer, which is moved in any case.
+spec fn may_be_padding(firmware: Firmware, described: [Symbol], span: Span) -> Bool {
+  (every symbol in firmware.symbols {
+    if symbol.span().overlaps(span) { described.has(symbol) and is_overlaid(firmware, symbol) }
+  })
     and every section in firmware.sections {
       not (section.is_thread_local and section.span().overlaps(span))
     }
+}
+
+// Whether a section other than the symbol's own has some of its bytes.
+fn is_overlaid(firmware: Firmware, symbol: Symbol) -> Bool {
+  firmware.sections.any(one => symbol.section != one.index and one.span().overlaps(symbol.span()))
 }
 
 pub fn Survey.new(firmware: Firmware, note: Note) -> Survey {
   claim if succeeds { result.firmware == firmware and result.note == note }
   claim if succeeds { firmware.is_linked and is_in_bounds(firmware, note.regions) }
   claim if succeeds {
-    every padding in note.paddings { holds_nothing(firmware, padding.span) }
+    every padding in note.paddings {
+      may_be_padding(firmware, symbols_of(result.located), padding.span)
+    }
   }
 
   if not firmware.is_linked {
@@ -125,9 +135,10 @@ pub fn Survey.new(firmware: Firmware, note: Note) -> Survey {
   }
 
   check_bounds(firmware, note.regions)
-  for padding in note.paddings { check_padding(padding, firmware) }
   located = locate_all(firmware, note)
-  Survey { firmware, note, located, fixed: fixed_spans(firmware, note, symbols_of(located)) }
+  described = symbols_of(located)
+  for padding in note.paddings { check_padding(padding, firmware, described) }
+  Survey { firmware, note, located, fixed: fixed_spans(firmware, note, described) }
 }
 
 pub spec fn Survey.is_undescribed(self, address: i128) -> Bool {
@@ -190,11 +201,13 @@ fn spans_left_in(section: Section, note: Note, described: [Symbol]) -> List<Span
   spans.uncovered(section.span(), buffers + note.paddings.map(padding => padding.span))
 }
 
-fn check_padding(padding: Padding, firmware: Firmware) {
-  claim fails == not holds_nothing(firmware, padding.span)
+fn check_padding(padding: Padding, firmware: Firmware, described: [Symbol]) {
+  claim fails == not may_be_padding(firmware, described, padding.span)
 
-  if firmware.symbols.first_where(symbol => symbol.span().overlaps(padding.span)) is some(owner) {
-    fail Mistake { line: padding.line, message: "{owner.name} is there, so it isn't padding" }
+  for symbol in firmware.symbols {
+    if not symbol.span().overlaps(padding.span) { continue }
+    if described.has(symbol) and is_overlaid(firmware, symbol) { continue }
+    fail Mistake { line: padding.line, message: "{symbol.name} is there, so it isn't padding" }
   }
 
   for section in firmware.sections {

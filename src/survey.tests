@@ -58,6 +58,14 @@ test "a section's unnamed bytes come free only where the note calls them padding
   expect refusal(radio(), "padding 0x2eff 3") == "page is there, so it isn't padding"
 }
 
+test "padding may cover a buffer only if it's described, and another section lies over it" {
+  overlaid = Firmware { ..radio(), sections: radio().sections + [section(4, ".ovl", 0x2100, 8)] }
+  (rx, padding) = ("buffer rx align 4\n", "padding 0x2100 8")
+  expect first_problem(overlaid, rx + padding).free_spans() == [Span.at(0x2100, 0x400)]
+  expect refusal(overlaid, padding) == "rx is there, so it isn't padding"
+  expect refusal(radio(), rx + padding) == "rx is there, so it isn't padding"
+}
+
 test "a buffer stays in its region unless the note moves it" {
   lines = "region CCM 0x8000 1K\nbuffer rx align 4\nbuffer tx align 4 in CCM"
   survey = Survey(radio(), note.parse(preamble + lines))
