@@ -82,6 +82,26 @@ test "a miss that no mode's total explains isn't called impossible" {
   expect Stdout.out.contains("Each mode's total would fit")
 }
 
+test "a fit that the search missed isn't called impossible" {
+  // These fit at 96, 0, 44, 0, 24, 68, 24, 72 and 48.
+  lines = """
+    region R 0 99
+    modes a b c d
+    new v0 size 3 align 4 live a,b
+    new v1 size 18 align 16 live a
+    new v2 size 24 align 4 live d
+    new v3 size 24 align 1 live b,c,d
+    new v4 size 19 align 4 live a,d
+    new v5 size 24 align 2 live d
+    new v6 size 24 align 8 live b,c
+    new v7 size 21 align 8 live a,b,c
+    new v8 size 23 align 16 live a,b,c
+    """
+
+  expect run_on(elf_file(radio()), lines) == 1
+  expect Stdout.out.contains("a fit may exist") and not Stdout.out.contains("but not around")
+}
+
 test "if one region has no fit, no addresses are given for the others" {
   expect run_on(elf_file(radio()), radio_note + "region CCM 0x8000 8\nnew a size 9 align 1 in CCM")
     == 1
