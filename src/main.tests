@@ -1,4 +1,5 @@
 // These tests run the real main, with the real Go code, on generated ELF files.
+import random
 import system { FakeDisk, FakeEnv, FakeLog, FakeStdout }
 import ./boards { Banks, Board, Ram, addresses, crowded_banks, live_text }
 import ./elf_files { Flavor, elf_file, radio, section, symbol }
@@ -100,6 +101,29 @@ test "a fit that the search missed isn't called impossible" {
 
   expect run_on(elf_file(radio()), lines) == 1
   expect Stdout.out.contains("a fit may exist") and not Stdout.out.contains("but not around")
+}
+
+// The complete search finds the least room for 8 buffers. Then some more are added that can't need
+// any, since each is one byte long and has a mode to itself.
+test "where a fit exists, the report gives one or says that there may be one" {
+  set_time_limit(120s)
+  var rng = random.new(each(0..40)), lines = "modes a b c d\n"
+  for at in 0..8 {
+    live = ["a", "b", "d", "a,b", "a,d", "b,c", "c,d", "a,b,c", "b,c,d"][rng.below(9)]
+    lines.add("new v{at} size {1 + rng.below(24)} align {1 << rng.below(5)} live {live}\n")
+  }
+
+  file = elf_file(radio())
+  expect run_on(file, lines + "region R 0x8000 1") == 1
+  expect not Stdout.out.contains("a fit may exist")
+  over = Stdout.out.utf8_lossy().cut_text("The best plan is ").1?.cut(' ').0.to_int()
+  lines.add("region R 0x8000 {1 + (over else panic("it says how far over it is"))}\n")
+  for at in 0..1 + rng.below(3) {
+    lines.add("modes idle{at}\nnew w{at} size 1 align 1 live idle{at}\n")
+  }
+
+  code = run_on(file, lines)
+  expect code == 0 or (code == 1 and Stdout.out.contains("a fit may exist"))
 }
 
 test "if one region has no fit, no addresses are given for the others" {
