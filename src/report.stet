@@ -50,8 +50,10 @@ fn miss_section(found: Survey, problem: Problem, over: i128) -> Text {
   excess = -spare_in(problem, mode)
   outlook = if excess > 0 {
     "That's {bytes(excess)} more than {problem.region.name} has, so no plan can fit."
-  } else {
+  } else if search.tries_every_order(problem) {
     "Each mode's total would fit, but not around the fixed bytes, alignments and other modes."
+  } else {
+    "Each mode's total would fit. There are too many buffers to try every order, so a fit may exist."
   }
 
   summary = """

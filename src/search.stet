@@ -45,6 +45,11 @@ pub fn plan_regions(problems: [Problem]) -> Verdict {
   if misses.is_empty() { :fits(plans) } else { :no_fit(misses) }
 }
 
+// Whether a miss shows that there's no fit.
+pub fn tries_every_order(problem: Problem) -> Bool {
+  problem.buffers.size <= max_exhaustive_buffers
+}
+
 fn best_plan(problem: Problem) -> Outcome {
   claim if result is :fits(plan) { plan.problem == problem }
   claim if result is :over(bytes) { bytes > 0 }
@@ -88,7 +93,7 @@ fn search(problem: Problem, gaps: Gaps) -> Coloring {
   best = coloring.first_fit(buffers, graph, gaps, order)
   var state = Search { buffers, gaps, graph, ideal, order, best }
 
-  if buffers.size <= max_exhaustive_buffers {
+  if tries_every_order(problem) {
     var permuted = indexes(buffers)
     state.try_every_order(edit permuted, 0)
   } else {
