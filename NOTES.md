@@ -2,9 +2,14 @@
 
 ## Open questions
 - **Can two modes be active at once?** Taken as no. A buffer whose contents outlast a change of mode has to list both modes, and two jobs that can run side by side need a mode of their own.
-- **Is memory that no section or symbol covers free?** Taken as yes, or nothing could ever be added. A stack or a heap that the ELF file doesn't show has to be reserved in the note.
+- **Is memory that no section or symbol covers free?** Taken as yes, or nothing could ever be added. A stack or a heap that the ELF file doesn't show has to be reserved in the note. If it isn't, as with a stack that a script only marks by `_estack` at the top of RAM, a buffer can land on it with no warning. The alternative is to use such memory only where the note says that it's free.
 - **May undescribed variables move?** Taken as no, since their alignment is unknown. A relink that packs them closer could fit where this program finds no fit.
-- **Can all damage to an ELF file be refused, as rule 6 asks?** No, since it has no checksum. Damage that leaves a well-formed file, such as a changed size, is read as it stands.
+- **Can all damage to an ELF file be refused, as rule 6 asks?** No, since it has no checksum. Damage that leaves a well-formed file, such as a changed size, is read as it stands. So one flipped bit in the size of a stack's section can free the stack. Checking the sections against the segments would catch more, but might refuse some linkers' good files.
+- **Should padding over a symbol with no size be refused?** Taken as no, with a warning, since true padding often begins at a label such as `_edata`. But a variable written in assembly looks the same.
+- **Should "over" be the least that any free span would have to grow?** Taken as the largest span's. With free spans of 100 and 50 bytes, and buffers of 100 and 52, it says 52 bytes over, although 2 more in the smaller span would do.
+- **Does .tbss take memory where the linker laid another section over it?** Taken as yes, since some firmware uses it in place. A buffer that the linker put there has to move, so a full firmware that works can be told that no plan can fit.
+- **How should two variables with the same name and address be told apart?** They can't be, so neither can be described until one is renamed. That happens once two static buffers with one name are overlaid.
+- **Should a region above 4G be refused for a 32-bit file?** Taken as no. The regions are believed, unless a section or a symbol is partly outside them.
 
 ## Rules that must always hold
 1. Two buffers that can be live together never share a byte.
