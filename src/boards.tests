@@ -63,7 +63,7 @@ pub fn Board.new(banks: Banks) -> Board {
     board.rams[at].free.append(addresses(end, bank.slack))
     end += bank.slack
     (board.rams[at].start, board.rams[at].end) = (start, end)
-    board.note.add("region RAM{at} {start} {end - start}\n")
+    board.note.add("region RAM{at} {start} {end - start}\nfree RAM{at}\n")
   }
 
   board

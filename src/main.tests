@@ -87,6 +87,7 @@ test "a fit that the search missed isn't called impossible" {
   // These fit at 96, 0, 44, 0, 24, 68, 24, 72 and 48.
   lines = """
     region R 0 99
+    free R
     modes a b c d
     new v0 size 3 align 4 live a,b
     new v1 size 18 align 16 live a
@@ -107,7 +108,7 @@ test "a fit that the search missed isn't called impossible" {
 // any, since each is one byte long and has a mode to itself.
 test "where a fit exists, the report gives one or says that there may be one" {
   set_time_limit(120s)
-  var rng = random.new(each(0..40)), lines = "modes a b c d\n"
+  var rng = random.new(each(0..40)), lines = "modes a b c d\nfree R\n"
   for at in 0..8 {
     live = ["a", "b", "d", "a,b", "a,d", "b,c", "c,d", "a,b,c", "b,c,d"][rng.below(9)]
     lines.add("new v{at} size {1 + rng.below(24)} align {1 << rng.below(5)} live {live}\n")
@@ -127,8 +128,8 @@ test "where a fit exists, the report gives one or says that there may be one" {
 }
 
 test "if one region has no fit, no addresses are given for the others" {
-  expect run_on(elf_file(radio()), radio_note + "region CCM 0x8000 8\nnew a size 9 align 1 in CCM")
-    == 1
+  extra = "region CCM 0x8000 8\nfree CCM\nnew a size 9 align 1 in CCM"
+  expect run_on(elf_file(radio()), radio_note + extra) == 1
   expect Stdout.out.starts_with("CCM ") and not Stdout.out.contains("rx")
 }
 
@@ -136,6 +137,8 @@ test "every region with no fit is reported, with its own figures" {
   extra = """
     region CCM 0x8000 8
     region DMA 0x9000 8
+    free CCM
+    free DMA
     new a size 9 align 1 live update in CCM
     new b size 11 align 1 live run in DMA
     """
@@ -151,6 +154,7 @@ test "every region with no fit is reported, with its own figures" {
 test "the last line adds up what every region saves" {
   extra = """
     region CCM 0x8000 8
+    free CCM
     new a size 5 align 1 live update in CCM
     new b size 7 align 1 live run in CCM
     """
@@ -237,17 +241,18 @@ test "a damaged byte anywhere in the ELF file gives a report or a refusal" {
     var damaged = copy file
     damaged[at] ^= 0xff
     (Stdout.out, Log.lines) = ("", [])
-    code = run_on(damaged, radio_note)
+    code = run_on(damaged, radio_note + "free RAM")
     expect (code, Stdout.out.is_empty(), Log.lines.size) is (0 | 1, false, 0) | (2, true, 1)
   }
 }
 
 test "a wiped block anywhere in the ELF file never makes room in a full RAM" {
   file = elf_file(radio(), each(Flavor.all))
+  lines = "region RAM 0x2000 4K\nfree RAM\nmodes run\nnew a size 1 align 1"
   for start in 0..file.size {
     var damaged = copy file
     for at in start..min(start + 64, file.size) { damaged[at] = 0 }
-    expect run_on(damaged, "region RAM 0x2000 4K\nmodes run\nnew a size 1 align 1") is 1 | 2
+    expect run_on(damaged, lines) is 1 | 2
   }
 }
 

@@ -27,6 +27,7 @@ pub type Note {
   pub readonly entries: List<Entry>,
   pub readonly reservations: List<Reservation>,
   pub readonly paddings: List<Padding>,
+  pub readonly free_regions: List<Region>,  // Buffers may use the unclaimed bytes of these.
 }
   claim @regions.size > 0 and are_separate(@regions)
   claim every entry in @entries { names_only(entry, @regions, @modes) }
@@ -68,7 +69,7 @@ pub fn parse(text: Str) -> Note {
     match line.keyword {
       "region" => regions.push(line.region(regions))
       "modes" => line.add_modes(edit names)
-      "buffer" | "new" | "reserve" | "padding" => {}
+      "buffer" | "new" | "reserve" | "padding" | "free" => {}
       else => fail line.mistake("a line can't begin with {line.keyword}")
     }
   }
@@ -80,16 +81,18 @@ pub fn parse(text: Str) -> Note {
   modes = Modes.of(names) else fail Mistake { line: none, message: "the note has no modes line" }
 
   var entries = List<Entry>(), reservations = List<Reservation>(), paddings = List<Padding>()
+  var free_regions = List<Region>()
   for line in lines {
     match line.keyword {
       "buffer" | "new" => entries.push(line.entry(regions, modes))
       "reserve" => reservations.push(line.reservation(regions))
       "padding" => paddings.push(line.padding(regions))
+      "free" => free_regions.push(line.free_region(regions))
       else => {}
     }
   }
 
-  Note { regions, modes, entries, reservations, paddings }
+  Note { regions, modes, entries, reservations, paddings, free_regions }
 }
 
 fn lines_of(text: Str) -> List<Line> {
@@ -141,6 +144,16 @@ fn Line.padding(self, regions: [Region]) -> Padding {
   Padding { line: @number, span: @span_inside(regions, start, size) }
 }
 
+fn Line.free_region(self, regions: [Region]) -> Region {
+  [name] = @operands else fail @mistake("expected free REGION")
+  @region_named(name, regions)
+}
+
+fn Line.region_named(self, name: Str, regions: [Region]) -> Region {
+  regions.first_where(known => known.name == name)
+    else fail @mistake("there's no region named {name}")
+}
+
 // A mistyped address would otherwise leave the memory that was meant unprotected.
 fn Line.span_inside(self, regions: [Region], start: Str, size: Str) -> Span {
   span = @span(start, size)
@@ -167,10 +180,7 @@ fn Line.entry(self, regions: [Region], modes: [Text]) -> Entry {
   liveness = @liveness(options.get("live") else "always", modes)
 
   var region: Region? = none
-  if options.get("in") is some(wanted) {
-    region = regions.first_where(known => known.name == wanted)
-    if region is none { fail @mistake("there's no region named {wanted}") }
-  }
+  if options.get("in") is some(wanted) { region = @region_named(wanted, regions) }
 
   Entry { line: @number, name, source, alignment, liveness, region }
 }

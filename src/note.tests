@@ -33,6 +33,12 @@ test "buffers, regions and modes are read, in any order" {
   ]
 }
 
+test "a free line names one region, and may come anywhere or twice" {
+  ccm = "region CCM 0x8000 8\n"
+  note = parse(preamble + each("free CCM\n{ccm}", "{ccm}free CCM", "free CCM\n{ccm}free CCM"))
+  expect note.regions.map(region => note.free_regions.has(region)) == [false, true]
+}
+
 test "a comment runs from the first # to the end of its line" {
   expect parse(preamble + "buffer rx align 4 # live run # for now").entries[0].liveness == :always
 }
@@ -61,6 +67,9 @@ table Slip       | line: Str                              | message: Str {
   stray_reserve  | "reserve stack 0x2ff0 32"              | "0x00003000-0x0000300f is in no region"
   short_padding  | "padding 0x2000"                       | "expected padding START SIZE"
   stray_padding  | "padding 0x1fff 2"                     | "0x00001fff-0x00001fff is in no region"
+  short_free     | "free"                                 | "expected free REGION"
+  long_free      | "free RAM RAM"                         | "expected free REGION"
+  unknown_free   | "free ram"                             | "there's no region named ram"
   bad_number     | "region CCM 010 4"                     | "expected a 64-bit number such as 512, 0x200 or 4K, but found 010"
   no_modes       | "modes"                                | "expected modes NAME..."
   same_mode      | "modes run"                            | "there's already a mode named run"

@@ -45,11 +45,11 @@ test "a buffer's bytes stay fixed where something else has them too" {
   expect first_problem(firmware, "buffer rx align 4").free_spans() == [Span.at(0x2110, 0x3f0)]
 }
 
-test "memory outside every section is free, unless it's reserved" {
+test "a free line frees memory outside every section, unless it's reserved" {
   var firmware = radio()
   firmware.sections[2].size -= 0x100
-  expect first_problem(firmware, "").free_spans() == [Span.at(0x2f00, 0x100)]
-  expect first_problem(firmware, "reserve stack 0x2f40 0xc0").free_spans()
+  expect first_problem(firmware, "free RAM").free_spans() == [Span.at(0x2f00, 0x100)]
+  expect first_problem(firmware, "free RAM\nreserve stack 0x2f40 0xc0").free_spans()
     == [Span.at(0x2f00, 0x40)]
 }
 

@@ -9,6 +9,8 @@ ld -T "$example/sensor.ld" sensor.o -o whole.elf
 cat > note <<'END'
 region FLASH 0x08000000 64K
 region RAM 0x20000000 20K
+free FLASH
+free RAM
 modes run
 new a size 1 align 1 in FLASH
 new b size 1K align 1 in RAM

@@ -21,7 +21,7 @@ awk 'BEGIN {
 }'
 cc -c large.s
 ld -e 0 -Tbss=0x20000000 large.o -o large.elf
-{ echo 'region RAM 0x20000000 8M'; cat modes buffers; } > fits.note
+{ echo 'region RAM 0x20000000 8M'; echo 'free RAM'; cat modes buffers; } > fits.note
 { cat fits.note; echo 'new huge size 8M align 4 live m7'; } > misses.note
 
 "$PROGRAM" large.elf fits.note > out

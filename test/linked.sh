@@ -31,7 +31,7 @@ ld -T firmware.ld firmware.o -o firmware.elf
 
 # Takes an exit code, more lines for the note, and a text that the program has to print.
 check() {
-  printf 'region RAM 0x20000000 2K\nmodes run\n%b\n' "$2" > note
+  printf 'region RAM 0x20000000 2K\nfree RAM\nmodes run\n%b\n' "$2" > note
   code=0
   "$PROGRAM" firmware.elf note > out 2>&1 || code=$?
   if [ "$code" != "$1" ] || ! grep -qF -- "$3" out; then
@@ -50,12 +50,12 @@ check 2 'buffer last_error align 4' 'no variable named last_error'
 check 2 'padding 0x20000000 4' '.tdata is there, and holds thread-local variables'
 
 # Neither that variable nor the sections for debuggers take any memory at address 0.
-check 0 'region ITCM 0 64\nnew a size 64 align 1 in ITCM' '  a       0x00000000'
+check 0 'region ITCM 0 64\nfree ITCM\nnew a size 64 align 1 in ITCM' '  a       0x00000000'
 
 # A chip's tightly coupled memory often begins at 0, and a heap there has no address to show for it.
 sed 's/\.heap (COPY) :\(.*\) > RAM/.heap 0 (COPY) :\1/' firmware.ld > tcm.ld
 ld -T tcm.ld firmware.o -o firmware.elf
-check 0 'region TCM 0 1K\nnew a size 512 align 1 in TCM' '  a       0x00000200'
+check 0 'region TCM 0 1K\nfree TCM\nnew a size 512 align 1 in TCM' '  a       0x00000200'
 
 # A plan that's applied with OVERLAY leaves a hole before `samples`, in the middle of `page`.
 cat > overlaid.c <<'END'

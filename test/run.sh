@@ -33,7 +33,7 @@ expect_text out 'The best plan is 4 bytes over'
 expect_text out 'Mode measure needs the most memory, 16,388 bytes.'
 
 # The initial contents of .data are loaded after the code, so a buffer can't go there.
-printf 'region FLASH 0x08000000 256\nmodes run\nnew a size 1 align 1\n' > flash.note
+printf 'region FLASH 0x08000000 256\nfree FLASH\nmodes run\nnew a size 1 align 1\n' > flash.note
 expect_exit 1 "$PROGRAM" sensor.elf flash.note
 
 sed 's/16K/15K/' sensor.note > small.note

@@ -11,7 +11,7 @@ cc -g -c -Wa,--noexecstack reset.c variable.c flagless.s nothing.s
 
 failures=0
 for address in 0 0x20000000; do
-  printf 'region RAM %s 4K\nmodes run\n' $address > note
+  printf 'region RAM %s 4K\nfree RAM\nmodes run\n' $address > note
   for type in '' '(NOLOAD)' '(COPY)' '(INFO)'; do
     for input in variable flagless nothing; do
       if [ $input = nothing ]; then body='. += 512;'; else body='*(.pool)'; fi
