@@ -139,3 +139,19 @@ pub fn radio() -> Firmware {
   ]
   Firmware { is_linked: true, sections, symbols, load_images: [] }
 }
+
+// A firmware from a vendor's linker script. Its stack starts at _estack, the top of its 4K of RAM,
+// and the last 1K is in no section.
+pub fn vendor() -> Firmware {
+  sections = [
+    section(1, ".text", 0x0800_0000, 16),
+    section(2, ".bss", 0x2000_0000, 0x800),
+    Section { ..section(3, "._user_heap_stack", 0x2000_0800, 0x400), has_contents: false },
+  ]
+  symbols = [
+    symbol("rx", 0x2000_0000, 0x400, 2),
+    symbol("page", 0x2000_0400, 0x400, 2),
+    symbol("_estack", 0x2000_1000, 0, 1),
+  ]
+  Firmware { is_linked: true, sections, symbols, load_images: [] }
+}

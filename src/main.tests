@@ -2,7 +2,7 @@
 import random
 import system { FakeDisk, FakeEnv, FakeLog, FakeStdout }
 import ./boards { Banks, Board, Ram, addresses, crowded_banks, live_text }
-import ./elf_files { Flavor, elf_file, radio, section, symbol }
+import ./elf_files { Flavor, elf_file, radio, section, symbol, vendor }
 import ./samples { Mode, Sketch, can_fit }
 
 with Env = FakeEnv.new(),
@@ -18,6 +18,15 @@ const radio_note = """
   buffer page align 256 live update
 
   """
+
+const vendor_buffers = """
+  modes run update
+  buffer rx align 4 live run in RAM
+  buffer page align 4 live update in RAM
+
+  """
+
+const vendor_note = "region RAM 0x20000000 4096\n" + vendor_buffers
 
 fn run_on(file: [u8], text: [u8]) -> u8 {
   Fs.files["radio.elf"] = copy file
@@ -69,6 +78,31 @@ test "no fit says how far over it is and names the busiest mode" {
       The best plan is 4 bytes over: the largest free span would have to be that much longer.
       Mode update needs the most memory, 4,100 bytes.
       That's 4 bytes more than RAM has, so no plan can fit.
+
+    No fit was found, so no addresses are proposed.
+
+    """
+}
+
+test "no buffer lands on a stack that only _estack marks" {
+  extra = "new spectrum size 2048 align 4 live run in RAM"
+  expect run_on(elf_file(vendor()), vendor_note + extra) == 1
+  expect Stdout.out == """
+    RAM 0x20000000-0x20000fff: 4,096 bytes, with 2,048 fixed
+
+      fixed                   size  section            holds
+      0x20000800-0x20000bff  1,024  ._user_heap_stack  no symbol
+      0x20000c00-0x20000fff  1,024  -                  unclaimed
+
+      mode    buffers  with fixed   spare
+      run       3,072       5,120  -1,024
+      update    1,024       3,072   1,024
+
+      The best plan is 1,024 bytes over: the largest free span would have to be that much longer.
+      Mode run needs the most memory, 5,120 bytes.
+      That's 1,024 bytes more than RAM has, so no plan can fit.
+
+    Warning: RAM has 1,024 bytes unclaimed. Reserve any stack or heap there, then add "free RAM".
 
     No fit was found, so no addresses are proposed.
 
