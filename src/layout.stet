@@ -73,3 +73,15 @@ pub proof fn a_byte_has_one_owner(
     a == b
   }
 }
+
+// No buffer lands on a byte unless a described buffer had it, or the note calls it padding or free.
+pub proof fn a_byte_is_used_only_if_offered(found: Survey, plans: [Plan], address: i128, a: Slot) {
+  require are_plans_for(found, plans), a.is_in(plans), plans[a.p].puts(a.i, address)
+  claim is_buffer_or_padding(found, address)
+    or any region in found.note.free_regions { region.span.has(address) }
+}
+
+spec fn is_buffer_or_padding(found: Survey, address: i128) -> Bool {
+  (any one in found.located { one.symbol is some(symbol) and symbol.span().has(address) })
+    or any padding in found.note.paddings { padding.span.has(address) }
+}
