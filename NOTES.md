@@ -2,7 +2,6 @@
 
 ## Open questions
 - **Can two modes be active at once?** Taken as no. A buffer whose contents outlast a change of mode has to list both modes, and two jobs that can run side by side need a mode of their own.
-- **Is memory that no section or symbol covers free?** Taken as yes, or nothing could ever be added. A stack or a heap that the ELF file doesn't show has to be reserved in the note. If it isn't, as with a stack that a script only marks by `_estack` at the top of RAM, a buffer can land on it with no warning. The alternative is to use such memory only where the note says that it's free.
 - **May undescribed variables move?** Taken as no, since their alignment is unknown. A relink that packs them closer could fit where this program finds no fit.
 - **Can all damage to an ELF file be refused, as rule 6 asks?** No, since it has no checksum. Damage that leaves a well-formed file, such as a changed size, is read as it stands. So one flipped bit in the size of a stack's section can free the stack. Checking the sections against the segments would catch more, but might refuse some linkers' good files.
 - **Should padding over a symbol with no size be refused?** Taken as no, with a warning, since true padding often begins at a label such as `_edata`. But a variable written in assembly looks the same.
@@ -18,6 +17,8 @@
 4. If there's no fit, I get no addresses to use. I'm told how far over the best plan is, and which mode needs the most memory.
 5. The bytes that it says I save are really saved.
 6. A damaged ELF file, or a note that doesn't match it, is refused and never guessed at.
+7. No buffer lands on a byte unless a described buffer had it, or my note calls it padding or free.
+8. A `free` line never frees a byte that's in a section, a variable, a load image or a reservation.
 
 ## Other rules
 - "Over" is how much longer the region's largest free span would have to be. It can exceed a mode's shortfall, since a buffer can't be split around fixed bytes.
@@ -32,5 +33,5 @@
 - Stripped files, unlinked object files and copies that keep the symbols but not the code, such as a .debug file, are refused.
 - A blank section header, other than the first, counts as damage.
 - Regions can't overlap, reservations and padding have to lie inside them, and padding can't cover a symbol that has a size, or any part of a thread-local section. The one exception is a described buffer that another section lies over, since a hole in one overlay can fall in another's buffer.
-- A symbol with no size may be a mere label, or a variable written in assembly. Padding over its address is accepted with a warning, and a fixed span that holds nothing else is listed under its name.
+- A symbol with no size may be a mere label, or a variable written in assembly. Padding over its address is accepted with a warning, and a fixed span that holds nothing else is listed under its name, unless the span is unclaimed.
 - An alignment is a power of two, and has to be given. A number with a leading zero is refused, since a linker script would read it as octal.

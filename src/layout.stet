@@ -56,8 +56,8 @@ pub proof fn each_buffer_is_placed_once(found: Survey, plans: [Plan], a: Slot, b
   claim if plans[a.p].problem.buffers[a.i] == plans[b.p].problem.buffers[b.i] { a == b }
 }
 
-// In any mode, a byte that a live buffer uses belongs to nothing that wasn't described, and to no
-// other live buffer, whichever region that's in.
+// In any mode, a byte that a live buffer uses isn't fixed, and belongs to no other live buffer,
+// whichever region that's in.
 pub proof fn a_byte_has_one_owner(
   found: Survey,
   plans: [Plan],
@@ -68,7 +68,7 @@ pub proof fn a_byte_has_one_owner(
 ) {
   require are_plans_for(found, plans), a.is_in(plans), b.is_in(plans)
   require plans[a.p].problem.buffers[a.i].is_live_in(mode), plans[a.p].puts(a.i, address)
-  claim not found.is_undescribed(address)
+  claim not found.is_fixed(address)
   claim if plans[b.p].problem.buffers[b.i].is_live_in(mode) and plans[b.p].puts(b.i, address) {
     a == b
   }
@@ -79,6 +79,8 @@ pub proof fn a_byte_is_used_only_if_offered(found: Survey, plans: [Plan], addres
   require are_plans_for(found, plans), a.is_in(plans), plans[a.p].puts(a.i, address)
   claim is_buffer_or_padding(found, address)
     or any region in found.note.free_regions { region.span.has(address) }
+
+  prove found.note.regions[a.p].span.has(address) and not found.is_fixed(address)
 }
 
 spec fn is_buffer_or_padding(found: Survey, address: i128) -> Bool {

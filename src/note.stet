@@ -18,7 +18,7 @@ pub data Entry {
 // Memory that's in use although the ELF file doesn't show it, such as a stack.
 pub data Reservation { name: Text, span: Span }
 
-// Bytes of a section that the developer knows to hold nothing.
+// Bytes that the developer knows to hold nothing.
 pub data Padding { line: Int, span: Span }
 
 pub type Note {

@@ -1,6 +1,7 @@
 // Words the outcome for the developer.
 import printf
 import unicode
+import ./figures { bytes, count }
 import ./plan { Plan }
 import ./problem { Liveness, Problem }
 import ./search { Verdict }
@@ -105,11 +106,15 @@ fn fixed_table(found: Survey, problem: Problem) -> Text {
     found.firmware.labels().map(one => Named { name: one.name, span: Span.at(one.address, 1) })
   occupants = (reserved + symbols).sorted_by(one => -one.span.size())
 
+  unclaimed = found.fixed_unclaimed_in(problem.region)
+  var runs = unclaimed.map(span => (span, copy "unclaimed"))
+  for span in spans.uncovered(problem.region.span, problem.free_spans() + unclaimed) {
+    runs.push((span, names_in(span, occupants) else names_in(span, labels) else "no symbol"))
+  }
+
   var rows: List<List<Text>> = [["fixed", "size", "section", "holds"]]
-  for fixed in spans.uncovered(problem.region.span, problem.free_spans()) {
-    section_names = names_in(fixed, sections) else "-"
-    holds = names_in(fixed, occupants) else names_in(fixed, labels) else "no symbol"
-    rows.push([fixed.range_text(), count(fixed.size()), section_names, holds])
+  for (span, holds) in runs.sorted_by(run => run.0.start) {
+    rows.push([span.range_text(), count(span.size()), names_in(span, sections) else "-", holds])
   }
 
   if rows.size == 1 { "" } else { unicode.format_table(rows, [:left, :right]) }
@@ -160,16 +165,3 @@ fn indented(paragraphs: [Text]) -> Text {
 
   joined
 }
-
-fn bytes(number: i128) -> Text {
-  if number == 1 { "1 byte" } else { "{count(number)} bytes" }
-}
-
-// This is Int.with_commas, for an i128.
-fn count(number: i128) -> Text {
-  if number.abs() < 1000 { return "{number}" }
-  "{count(number / 1000)},{Int(number.abs() % 1000).zero_pad(3)}"
-}
-
-expect [count(0), count(-999), count(-1_002), count(i128(1) << 64)]
-  == ["0", "-999", "-1,002", "18,446,744,073,709,551,616"]

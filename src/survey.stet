@@ -16,7 +16,7 @@ pub type Survey {
   claim are_matched(@firmware, @note, @note.entries, @located)
   claim are_distinct(@located)
   claim every address: i128 {
-    covers(@fixed, address) == is_undescribed(@firmware, @note, symbols_of(@located), address)
+    covers(@fixed, address) == is_fixed(@firmware, @note, symbols_of(@located), address)
   }
 
 // Each entry has its buffer, and there are no others.
@@ -74,6 +74,26 @@ spec fn are_distinct(located: [Located]) -> Bool {
 }
 
 fn identity_of(one: Located) -> (Text, u64?) { (one.buffer.name, one.buffer.old_start) }
+
+spec fn is_fixed(firmware: Firmware, note: Note, described: [Symbol], address: i128) -> Bool {
+  is_undescribed(firmware, note, described, address)
+    or any region in note.regions { is_fixed_unclaimed(firmware, note, region, address) }
+}
+
+// The ELF file can't say what unclaimed bytes are for, so only a `free` line lets buffers use them.
+spec fn is_fixed_unclaimed(firmware: Firmware, note: Note, region: Region, address: i128) -> Bool {
+  region.span.has(address)
+    and not is_claimed(firmware, note, address)
+    and not note.free_regions.has(region)
+}
+
+spec fn is_claimed(firmware: Firmware, note: Note, address: i128) -> Bool {
+  (any section in firmware.sections { section.span().has(address) })
+    or (any symbol in firmware.symbols { symbol.span().has(address) })
+    or (any image in firmware.load_images { image.span().has(address) })
+    or (any reservation in note.reservations { reservation.span.has(address) })
+    or (any padding in note.paddings { padding.span.has(address) })
+}
 
 // Whether a byte is in use by something other than the described symbols. A section's bytes count
 // even where no symbol names them, since they may be a stack or a stripped variable.
@@ -141,8 +161,8 @@ pub fn Survey.new(firmware: Firmware, note: Note) -> Survey {
   Survey { firmware, note, located, fixed: fixed_spans(firmware, note, described) }
 }
 
-pub spec fn Survey.is_undescribed(self, address: i128) -> Bool {
-  is_undescribed(@firmware, @note, symbols_of(@located), address)
+pub spec fn Survey.is_fixed(self, address: i128) -> Bool {
+  is_fixed(@firmware, @note, symbols_of(@located), address)
 }
 
 // Returns what has to be planned in each region, in the note's order.
@@ -163,7 +183,7 @@ pub spec fn Survey.is_problem_in(self, region: Region, problem: Problem) -> Bool
     and (every i, buffer in problem.buffers {
       every j in 0..i { problem.buffers[j] != buffer }
     })
-    and every address: i128 { covers(problem.fixed, address) == @is_undescribed(address) }
+    and every address: i128 { covers(problem.fixed, address) == @is_fixed(address) }
 }
 
 fn Survey.problem_in(self, region: Region) -> Problem {
@@ -178,11 +198,16 @@ pub fn Survey.undescribed_symbols(self) -> List<Symbol> {
   @firmware.symbols.filter(symbol => not described.has(symbol))
 }
 
+// Returns the runs of the region's unclaimed bytes, unless the note calls it free.
+pub fn Survey.fixed_unclaimed_in(self, region: Region) -> List<Span> {
+  fixed_unclaimed_spans(@firmware, @note, region)
+}
+
 fn symbols_of(located: [Located]) -> List<Symbol> { located.filter_map(one => one.symbol) }
 
 fn fixed_spans(firmware: Firmware, note: Note, described: [Symbol]) -> List<Span> {
   claim every address: i128 {
-    covers(result, address) == is_undescribed(firmware, note, described, address)
+    covers(result, address) == is_fixed(firmware, note, described, address)
   }
 
   movable = Set.of(described)
@@ -190,6 +215,21 @@ fn fixed_spans(firmware: Firmware, note: Note, described: [Symbol]) -> List<Span
     + firmware.load_images.map(image => image.span())
     + firmware.symbols.filter(symbol => not movable.has(symbol)).map(symbol => symbol.span())
     + firmware.sections.flat_map(section => spans_left_in(section, note, described))
+    + note.regions.flat_map(region => fixed_unclaimed_spans(firmware, note, region))
+}
+
+fn fixed_unclaimed_spans(firmware: Firmware, note: Note, region: Region) -> List<Span> {
+  claim every address: i128 {
+    covers(result, address) == is_fixed_unclaimed(firmware, note, region, address)
+  }
+
+  if note.free_regions.has(region) { return [] }
+  claimed = firmware.sections.map(section => section.span())
+    + firmware.symbols.map(symbol => symbol.span())
+    + firmware.load_images.map(image => image.span())
+    + note.reservations.map(reservation => reservation.span)
+    + note.paddings.map(padding => padding.span)
+  spans.uncovered(region.span, claimed)
 }
 
 fn spans_left_in(section: Section, note: Note, described: [Symbol]) -> List<Span> {

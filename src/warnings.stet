@@ -1,5 +1,7 @@
 // Things that don't stop a plan, but that the developer should know before using one.
 import ./elf { Firmware, Section, Symbol }
+import ./figures
+import ./problem { Region }
 import ./survey { Located, Survey }
 
 pub fn all(found: Survey) -> List<Text> {
@@ -15,7 +17,17 @@ pub fn all(found: Survey) -> List<Text> {
     }
   }
 
-  warnings + labels_in_padding(found)
+  warnings
+    + labels_in_padding(found)
+    + found.note.regions.filter_map(region => unclaimed_bytes(region, found))
+}
+
+fn unclaimed_bytes(region: Region, found: Survey) -> Text? {
+  if not found.located.any(one => one.region == region) { return none }
+  size = found.fixed_unclaimed_in(region).sum(span => span.size())
+  if size == 0 { return none }
+  advice = "Reserve any stack or heap there, then add \"free {region.name}\"."
+  "{region.name} has {figures.bytes(size)} unclaimed. {advice}"
 }
 
 // Refusing these would rule out true padding, which often begins at a label such as _edata.
