@@ -14,18 +14,22 @@ pub table Role | is_in_section: Bool | is_fixed: Bool | is_buffer: Bool {
   padding      | true                | false          | false
   reserved     | false               | true           | false
   load_image   | false               | true           | false
+  absolute     | false               | true           | false  // A symbol that has a size and no section.
+  bare_padding | false               | false          | false
+  label        | false               | false          | false  // Unclaimed bytes, which begin at a symbol with no size.
 }
 
-// A region, which holds one section, then what's in no section, and then some free bytes.
-pub data Bank { items: Items, slack: Slack }
+// A region, which holds one section, then what's in no section, and then some unclaimed bytes.
+pub data Bank { items: Items, slack: Slack, is_free: Bool }
 pub type Items = List<(Role, Sketch)> where it.size <= 12
 pub type Slack = u64 where 1 <= it <= 24
 pub type Banks = List<Bank> where 1 <= it.size <= 3
 
 // Generated lists are mostly short. These have several buffers competing in each of three regions.
-pub fn crowded_banks(seed: Int) -> Banks {
+pub fn crowded_banks(seed: Int, are_all_free: Bool) -> Banks {
   var rng = random.new(seed)
-  roles = Role.all + Role.all.filter(role => role.is_buffer)
+  buffers = Role.all.filter(role => role.is_buffer)
+  roles = Role.all + buffers + buffers
   List.filled_by(3, _ => {
     items = List.filled_by(4 + rng.below(7), _ => {
       modes = List.filled_by(rng.below(4), _ => Mode.all[rng.below(Mode.all.size)])
@@ -33,21 +37,29 @@ pub fn crowded_banks(seed: Int) -> Banks {
       (roles[rng.below(roles.size)], sketch)
     })
 
-    Bank { items, slack: u64(1 + rng.below(24)) }
+    Bank { items, slack: u64(1 + rng.below(24)), is_free: are_all_free or rng.below(2) == 0 }
   })
 }
 
 // A buffer that the report has to place.
 pub data Wanted { name: Text, sketch: Sketch, was: u64? }
 
-pub data Ram { name: Text, start: u64, end: u64, free: List<u64>, wanted: List<Wanted> }
+pub data Ram {
+  name: Text,
+  start: u64,
+  end: u64,
+  free: List<u64>,
+  unclaimed: List<u64>,  // A `free` line moves these to `free`.
+  wanted: List<Wanted>,
+}
+
 pub data Board { firmware: Firmware, note: Text, rams: List<Ram> }
 
 // Each region starts where the last one ends, so a buffer that strays lands in another.
 pub fn Board.new(banks: Banks) -> Board {
   firmware = Firmware { is_linked: true, sections: [], symbols: [], load_images: [] }
   rams = List.filled_by(banks.size, at => {
-    Ram { name: "RAM{at}", start: 0, end: 0, free: [], wanted: [] }
+    Ram { name: "RAM{at}", start: 0, end: 0, free: [], unclaimed: [], wanted: [] }
   })
 
   var board = Board { firmware, note: "modes boot run update sleep\n", rams }, end: u64 = 0x1003
@@ -60,10 +72,15 @@ pub fn Board.new(banks: Banks) -> Board {
 
     section_size = bank.items.filter(item => item.0.is_in_section).sum(item => u64(item.1.size))
     board.firmware.sections.push(section(u32(at + 1), ".bss", start, section_size))
-    board.rams[at].free.append(addresses(end, bank.slack))
+    board.rams[at].unclaimed.append(addresses(end, bank.slack))
     end += bank.slack
     (board.rams[at].start, board.rams[at].end) = (start, end)
-    board.note.add("region RAM{at} {start} {end - start}\nfree RAM{at}\n")
+    board.note.add("region RAM{at} {start} {end - start}\n")
+    if bank.is_free {
+      board.note = "free RAM{at}\n" + board.note
+      edit ram = board.rams[at]
+      (ram.free, ram.unclaimed) = ((ram.free + ram.unclaimed).sorted(), [])
+    }
   }
 
   board
@@ -78,9 +95,11 @@ fn Board.add(edit self, home: Size, name: Str, role: Role, sketch: Sketch, start
     :described => @note.add("buffer {name} {needs}\n")
     :moved => @note.add("buffer {name} {needs}{place}\n")
     :new => @note.add("new {name} size {size} {needs}{place}\n")
-    :padding => @note.add("padding {start} {size}\n")
+    :padding | :bare_padding => @note.add("padding {start} {size}\n")
     :reserved => @note.add("reserve {name} {start} {size}\n")
     :load_image => @firmware.load_images.push(LoadImage { address: start, size })
+    :absolute => @firmware.symbols.push(symbol(name, start, size, none))
+    :label => @firmware.symbols.push(symbol(name, start, 0, none))
     :undescribed | :unnamed => {}
   }
 
@@ -90,7 +109,11 @@ fn Board.add(edit self, home: Size, name: Str, role: Role, sketch: Sketch, start
 
   was: u64? = if role is :new { none } else { start }
   if role.is_buffer { @rams[target].wanted.push(Wanted { name, sketch, was }) }
-  if was is not none and not role.is_fixed { @rams[home].free.append(addresses(start, size)) }
+  if role is :label {
+    @rams[home].unclaimed.append(addresses(start, size))
+  } else if was is not none and not role.is_fixed {
+    @rams[home].free.append(addresses(start, size))
+  }
 }
 
 pub fn addresses(start: u64, size: u64) -> List<u64> {

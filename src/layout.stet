@@ -83,6 +83,25 @@ pub proof fn a_byte_is_used_only_if_offered(found: Survey, plans: [Plan], addres
   prove found.note.regions[a.p].span.has(address) and not found.is_fixed(address)
 }
 
+// Whichever regions the note calls free, no buffer lands on a reservation, a load image, a variable
+// that wasn't described, or the rest of a section.
+pub proof fn free_lines_free_nothing_in_use(found: Survey, plans: [Plan], address: i128, a: Slot) {
+  require are_plans_for(found, plans), a.is_in(plans), plans[a.p].puts(a.i, address)
+  claim every reservation in found.note.reservations { not reservation.span.has(address) }
+  claim every image in found.firmware.load_images { not image.span().has(address) }
+  claim every symbol in found.firmware.symbols {
+    if symbol.span().has(address) {
+      any one in found.located { one.symbol == symbol }
+    }
+  }
+
+  claim every section in found.firmware.sections {
+    if section.span().has(address) { is_buffer_or_padding(found, address) }
+  }
+
+  prove not found.is_fixed(address)
+}
+
 spec fn is_buffer_or_padding(found: Survey, address: i128) -> Bool {
   (any one in found.located { one.symbol is some(symbol) and symbol.span().has(address) })
     or any padding in found.note.paddings { padding.span.has(address) }

@@ -109,6 +109,93 @@ test "no buffer lands on a stack that only _estack marks" {
     """
 }
 
+test "a free line gives buffers the unclaimed bytes, and no others" {
+  extra = """
+    new spectrum size 1024 align 4 live run in RAM
+    new log size 512 align 4 in RAM
+    reserve stack 0x20000e00 512
+    free RAM
+    """
+
+  expect run_on(elf_file(vendor()), each("", "free RAM\n") + vendor_note + extra) == 0
+  expect Stdout.out == """
+    RAM 0x20000000-0x20000fff: 4,096 bytes, with 1,536 fixed
+
+      buffer    address      size  align  was         live    shares with
+      rx        0x20000000  1,024      4  0x20000000  run     page
+      page      0x20000000  1,024      4  0x20000400  update  rx
+      spectrum  0x20000400  1,024      4  new         run     -
+      log       0x20000c00    512      4  new         always  -
+
+      fixed                   size  section            holds
+      0x20000800-0x20000bff  1,024  ._user_heap_stack  no symbol
+      0x20000e00-0x20000fff    512  -                  stack
+
+      mode    buffers  with fixed  spare
+      run       2,560       4,096      0
+      update    1,536       3,072  1,024
+
+      Sharing saves 1,024 bytes. No byte is left free.
+
+    Everything fits. Sharing saves 1,024 bytes.
+
+    """
+}
+
+test "padding needs no free line, and one region's frees nothing in another" {
+  extra = """
+    region TOP 0xffffff00 256
+    new spectrum size 1024 align 4 live run in RAM
+    new log size 256 align 4 in RAM
+    new trace size 256 align 4 in TOP
+    padding 0x20000c00 256
+    free TOP
+    """
+
+  expect run_on(elf_file(vendor()), vendor_note + extra) == 0
+  expect Stdout.out == """
+    RAM 0x20000000-0x20000fff: 4,096 bytes, with 1,792 fixed
+
+      buffer    address      size  align  was         live    shares with
+      rx        0x20000000  1,024      4  0x20000000  run     page
+      page      0x20000000  1,024      4  0x20000400  update  rx
+      spectrum  0x20000400  1,024      4  new         run     -
+      log       0x20000c00    256      4  new         always  -
+
+      fixed                   size  section            holds
+      0x20000800-0x20000bff  1,024  ._user_heap_stack  no symbol
+      0x20000d00-0x20000fff    768  -                  unclaimed
+
+      mode    buffers  with fixed  spare
+      run       2,304       4,096      0
+      update    1,280       3,072  1,024
+
+      Sharing saves 1,024 bytes. No byte is left free.
+
+    TOP 0xffffff00-0xffffffff: 256 bytes, with 0 fixed
+
+      buffer  address     size  align  was  live    shares with
+      trace   0xffffff00   256      4  new  always  -
+
+      mode    buffers  with fixed  spare
+      run         256         256      0
+      update      256         256      0
+
+      Sharing saves 0 bytes. No byte is left free.
+
+    Warning: RAM has 768 bytes unclaimed. Reserve any stack or heap there, then add "free RAM".
+
+    Everything fits. Sharing saves 1,024 bytes.
+
+    """
+}
+
+test "a free line for an unknown region is refused" {
+  expect run_on(elf_file(vendor()), vendor_note + "free SRAM") == 2
+  expect Log.lines == ["overlay: radio.note:5: there's no region named SRAM"]
+  expect Stdout.out == ""
+}
+
 test "a miss that no mode's total explains isn't called impossible" {
   // The only aligned address is 0x2800, which is 0x700 bytes below the stack.
   extra = "modes idle\nnew fft size 0x701 align 2K live idle"
@@ -353,6 +440,32 @@ fn check_totals(ram: Ram, part: Str) {
   }
 }
 
+fn check_fixed_rows(ram: Ram, part: Str) {
+  bytes = addresses(ram.start, ram.end - ram.start)
+  runs = bytes
+    .chunks_by(byte => (ram.free.has(byte), ram.unclaimed.has(byte)))
+    .filter(run => not ram.free.has(run[0]))
+  rows = part.lines().filter(line => line.starts_with("0x"))
+  expect rows.size == runs.size
+  for at, run in runs {
+    place = "{hex(run[0])}-{hex(run[run.size - 1])} {run.size} "
+    expect rows[at].starts_with(place)
+    expect (rows[at] == "{place}- unclaimed") == ram.unclaimed.has(run[0])
+  }
+}
+
+fn check_warnings(board: Board) {
+  warned = board.rams.filter(ram => not ram.wanted.is_empty() and not ram.unclaimed.is_empty())
+  expected = warned.map(ram => {
+    "Warning: {ram.name} has {bytes_text(ram.unclaimed.size)} unclaimed. "
+      + "Reserve any stack or heap there, then add \"free {ram.name}\"."
+  })
+
+  printed = Stdout.out.utf8_lossy()
+  expect printed.lines().filter(line => line.starts_with("Warning: ")).join("\n")
+    == expected.join("\n")
+}
+
 fn check_miss(ram: Ram, part: Str) {
   most = Mode.all.map(mode => ram.need_in(mode)).max() else 0
   busiest = Mode.all.first_where(mode => ram.need_in(mode) == most) else panic("one has the most")
@@ -378,7 +491,7 @@ test "the printed report keeps every rule, byte by byte" (banks: Banks) {
 }
 
 test "so does the report on three crowded regions, byte by byte" {
-  check_report(Board(crowded_banks(each(0..150))))
+  check_report(Board(crowded_banks(each(0..150), each(true, false))))
 }
 
 fn check_report(board: Board) {
@@ -392,6 +505,7 @@ fn check_report(board: Board) {
     expect model_fits(ram) != is_miss
     text = part else continue
     check_totals(ram, text)
+    if not ram.wanted.is_empty() { check_fixed_rows(ram, text) }
     if is_miss {
       check_miss(ram, text)
     } else if not ram.wanted.is_empty() {
@@ -399,6 +513,7 @@ fn check_report(board: Board) {
     }
   }
 
+  check_warnings(board)
   if code == 0 {
     expect Stdout.out.ends_with("\nEverything fits. Sharing saves {bytes_text(saved)}.\n")
   } else {

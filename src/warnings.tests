@@ -26,3 +26,19 @@ test "writable memory outside the regions is pointed out" {
   expect warnings_for(firmware, "") == ["section .ccm, at 0x00008000-0x0000800f, is in no region."]
   expect warnings_for(firmware, "region CCM 0x8000 16").is_empty()
 }
+
+test "unclaimed bytes are pointed out last, in the note's order of the regions that have buffers" {
+  lines = """
+    region HIGH 0x9000 1
+    region IDLE 0xa000 8
+    region LOW 0x8000 1K
+    new a size 1 align 1 in LOW
+    buffer settings align 4 in HIGH
+    """
+
+  expect warnings_for(radio(), lines) == [
+    "settings has initial contents in .data, which moving or sharing it loses.",
+    `HIGH has 1 byte unclaimed. Reserve any stack or heap there, then add "free HIGH".`,
+    `LOW has 1,024 bytes unclaimed. Reserve any stack or heap there, then add "free LOW".`,
+  ]
+}
