@@ -196,6 +196,19 @@ test "a free line for an unknown region is refused" {
   expect Stdout.out == ""
 }
 
+test "a region that a 32-bit chip can't have is refused" {
+  lines = """
+    region RAM 0x20000000 4096
+    region SDRAM 0xc00000000 8388608
+    modes run update
+    new log size 512 align 4 in SDRAM
+    """
+
+  expect run_on(elf_file(vendor()), each("free SDRAM\n", "") + lines) == 2
+  expect Log.lines == ["overlay: region SDRAM goes past 0xffffffff, but the ELF file is 32-bit"]
+  expect Stdout.out == ""
+}
+
 test "a miss that no mode's total explains isn't called impossible" {
   // The only aligned address is 0x2800, which is 0x700 bytes below the stack.
   extra = "modes idle\nnew fft size 0x701 align 2K live idle"
