@@ -57,7 +57,14 @@ pub data Board { firmware: Firmware, note: Text, rams: List<Ram> }
 
 // Each region starts where the last one ends, so a buffer that strays lands in another.
 pub fn Board.new(banks: Banks) -> Board {
-  firmware = Firmware { is_linked: true, sections: [], symbols: [], load_images: [] }
+  firmware = Firmware {
+    is_linked: true,
+    is_32_bit: true,
+    sections: [],
+    symbols: [],
+    load_images: [],
+  }
+
   rams = List.filled_by(banks.size, at => {
     Ram { name: "RAM{at}", start: 0, end: 0, free: [], unclaimed: [], wanted: [] }
   })

@@ -39,6 +39,7 @@ func Read(file []byte) (firmware Firmware, err error) {
 	inMemory := findMemory(parsed, symbols)
 	return Firmware{
 		IsLinked:   parsed.Type == elf.ET_EXEC || parsed.Type == elf.ET_DYN,
+		Is32Bit:    parsed.Class == elf.ELFCLASS32,
 		Sections:   sectionsInMemory(parsed, inMemory),
 		Symbols:    symbolsInMemory(symbols, inMemory),
 		LoadImages: loadImages(parsed),

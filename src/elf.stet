@@ -22,6 +22,7 @@ pub data LoadImage { address: u64, size: u64 }
 
 pub data Firmware {
   is_linked: Bool,
+  is_32_bit: Bool,
   sections: List<Section>,
   symbols: List<Symbol>,
   load_images: List<LoadImage>,

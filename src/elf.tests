@@ -6,11 +6,18 @@ test "a file of either width and byte order reads back" {
   firmware.symbols.push(symbol("uart", 0x4000_0000, 16, none))
   firmware.load_images.push(LoadImage { address: 0x500, size: 0x100 })
   firmware.is_linked = each(true, false)
-  expect Elf.read(elf_file(firmware, each(Flavor.all))) == firmware
+  flavor = each(Flavor.all)
+  firmware.is_32_bit = flavor.word_size == 4
+  expect Elf.read(elf_file(firmware, flavor)) == firmware
 }
 
 test "a 64-bit address keeps its top bit" {
-  firmware = Firmware { ..radio(), symbols: [symbol("high", u64.max_value() - 8, 8, 3)] }
+  firmware = Firmware {
+    ..radio(),
+    is_32_bit: false,
+    symbols: [symbol("high", u64.max_value() - 8, 8, 3)],
+  }
+
   expect Elf.read(elf_file(firmware, :big64)) == firmware
 }
 

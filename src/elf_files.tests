@@ -62,6 +62,7 @@ fn header_of(name: u64, section: Section) -> Header {
 }
 
 // The sections have to be numbered from 1. The file has their headers, but not their contents.
+// Its width is the flavor's.
 pub fn elf_file(firmware: Firmware, flavor: Flavor = :little32) -> List<u8> {
   var body = Writer { flavor }, names: List<u8> = [0]
   (header_size, segment_size, section_size): (u64, u64, u64) = if body.is_wide() {
@@ -137,7 +138,7 @@ pub fn radio() -> Firmware {
     symbol("page", 0x2700, 0x800, 3),
     symbol("_end", 0x3000, 0, 3),
   ]
-  Firmware { is_linked: true, sections, symbols, load_images: [] }
+  Firmware { is_linked: true, is_32_bit: true, sections, symbols, load_images: [] }
 }
 
 // A firmware from a vendor's linker script. Its stack starts at _estack, the top of its 4K of RAM,
@@ -153,5 +154,5 @@ pub fn vendor() -> Firmware {
     symbol("page", 0x2000_0400, 0x400, 2),
     symbol("_estack", 0x2000_1000, 0, 1),
   ]
-  Firmware { is_linked: true, sections, symbols, load_images: [] }
+  Firmware { is_linked: true, is_32_bit: true, sections, symbols, load_images: [] }
 }

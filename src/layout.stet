@@ -106,3 +106,9 @@ spec fn is_buffer_or_padding(found: Survey, address: i128) -> Bool {
   (any one in found.located { one.symbol is some(symbol) and symbol.span().has(address) })
     or any padding in found.note.paddings { padding.span.has(address) }
 }
+
+// A 32-bit firmware never gets a buffer with a byte that it can't address.
+pub proof fn a_byte_can_be_addressed(found: Survey, plans: [Plan], address: i128, a: Slot) {
+  require are_plans_for(found, plans), a.is_in(plans), plans[a.p].puts(a.i, address)
+  claim if found.firmware.is_32_bit { address <= 0xffff_ffff }
+}

@@ -209,6 +209,17 @@ test "a region that a 32-bit chip can't have is refused" {
   expect Stdout.out == ""
 }
 
+test "a region is accepted exactly if the file can address its last byte, even with no buffers" {
+  flavor = each(Flavor.all)
+  last: u64 = each(0xffff_fffe, 0xffff_ffff, 0x1_0000_0000, 0x1_0000_0001, u64.max_value())
+  size: u64 = each(1, 2, 256)
+  extra =
+    "region TOP {last - size + 1} {size}\nfree TOP\n" + each("new a size 1 align 1 in TOP", "")
+  is_good = flavor.word_size == 8 or last <= 0xffff_ffff
+  expect run_on(elf_file(radio(), flavor), radio_note + extra) == if is_good { 0 } else { 2 }
+  expect Log.lines.any(line => line.contains("TOP")) != is_good
+}
+
 test "a miss that no mode's total explains isn't called impossible" {
   // The only aligned address is 0x2800, which is 0x700 bytes below the stack.
   extra = "modes idle\nnew fft size 0x701 align 2K live idle"
@@ -539,7 +550,14 @@ fn check_report(board: Board) {
 test "overlays that the linker has made still fit, once their holes are called padding" (
   sketches: List<(Mode, Sketch)>,
 ) {
-  var firmware = Firmware { is_linked: true, sections: [], symbols: [], load_images: [] }
+  var firmware = Firmware {
+    is_linked: true,
+    is_32_bit: true,
+    sections: [],
+    symbols: [],
+    load_images: [],
+  }
+
   var lines = "modes boot run update sleep\n", longest: u64 = 1
   for mode in Mode.all {
     index = u32(firmware.sections.size + 1)
