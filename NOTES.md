@@ -8,7 +8,6 @@
 - **Should "over" be the least that any free span would have to grow?** Taken as the largest span's. With free spans of 100 and 50 bytes, and buffers of 100 and 52, it says 52 bytes over, although 2 more in the smaller span would do.
 - **Does .tbss take memory where the linker laid another section over it?** Taken as yes, since some firmware uses it in place. A buffer that the linker put there has to move, so a full firmware that works can be told that no plan can fit.
 - **How should two variables with the same name and address be told apart?** They can't be, so neither can be described until one is renamed. That happens once two static buffers with one name are overlaid.
-- **Should a region above 4G be refused for a 32-bit file?** Taken as no. The regions are believed, unless a section or a symbol is partly outside them.
 
 ## Rules that must always hold
 1. Two buffers that can be live together never share a byte.
@@ -19,6 +18,7 @@
 6. A damaged ELF file, or a note that doesn't match it, is refused and never guessed at.
 7. No buffer lands on a byte unless a described buffer had it, or my note calls it padding or free.
 8. A `free` line never frees a byte that's in a section, a variable, a load image or a reservation.
+9. A 32-bit firmware never gets a buffer with a byte above 0xffffffff.
 
 ## Other rules
 - "Over" is how much longer the region's largest free span would have to be. It can exceed a mode's shortfall, since a buffer can't be split around fixed bytes.

@@ -15,6 +15,7 @@ pub type Survey {
 }
   claim are_matched(@firmware, @note, @note.entries, @located)
   claim are_distinct(@located)
+  claim are_addressable(@firmware, @note.regions)
   claim every address: i128 {
     covers(@fixed, address) == is_fixed(@firmware, @note, symbols_of(@located), address)
   }
@@ -112,6 +113,10 @@ spec fn is_left_in(section: Section, note: Note, described: [Symbol], address: i
     and not (any padding in note.paddings { padding.span.has(address) })
 }
 
+spec fn are_addressable(firmware: Firmware, regions: [Region]) -> Bool {
+  not firmware.is_32_bit or every region in regions { region.span.end <= 1 << 32 }
+}
+
 // Each symbol and each section is wholly inside the regions, or wholly outside.
 spec fn is_in_bounds(firmware: Firmware, regions: [Region]) -> Bool {
   (every symbol in firmware.symbols { is_on_one_side(symbol.span(), regions) })
@@ -154,6 +159,7 @@ pub fn Survey.new(firmware: Firmware, note: Note) -> Survey {
     fail Mistake { line: none, message: "the ELF file isn't linked, so it has no addresses yet" }
   }
 
+  check_addressable(firmware, note.regions)
   check_bounds(firmware, note.regions)
   located = locate_all(firmware, note)
   described = symbols_of(located)
@@ -256,6 +262,15 @@ fn check_padding(padding: Padding, firmware: Firmware, described: [Symbol]) {
       fail Mistake { line: padding.line, message }
     }
   }
+}
+
+fn check_addressable(firmware: Firmware, regions: [Region]) {
+  claim fails == not are_addressable(firmware, regions)
+
+  if not firmware.is_32_bit { return }
+  region = regions.first_where(region => region.span.end > 0x1_0000_0000) else return
+  message = "region {region.name} goes past 0xffffffff, but the ELF file is 32-bit"
+  fail Mistake { line: none, message }
 }
 
 // Something that is only partly inside the regions shows that they're wrong for this firmware.
