@@ -1,14 +1,14 @@
 // These tests call the real Go code, in its sandbox.
-import ./elf_files { Flavor, elf_file, radio, symbol }
+import ./elf_files { Binding, Flavor, elf_file, radio, symbol }
 
-test "a file of either width and byte order reads back" {
+test "a file of either width and byte order reads back, whether or not its symbols are global" {
   var firmware = radio()
   firmware.symbols.push(symbol("uart", 0x4000_0000, 16, none))
   firmware.load_images.push(LoadImage { address: 0x500, size: 0x100 })
   firmware.is_linked = each(true, false)
   flavor = each(Flavor.all)
   firmware.is_32_bit = flavor.word_size == 4
-  expect Elf.read(elf_file(firmware, flavor)) == firmware
+  expect Elf.read(elf_file(firmware, flavor, each(Binding.all))) == firmware
 }
 
 test "a 64-bit address keeps its top bit" {
@@ -64,8 +64,9 @@ table SymbolKind | code: u8 | is_read: Bool {
 
 test "a symbol is read only if its value is the address of something" {
   kind = each(SymbolKind.all)
+  info = u8(each(Binding.all).code << 4) | kind.code
   firmware = Firmware { ..radio(), symbols: [symbol("a", 0x2000, 4, 2)] }
-  expect read_patched(firmware, first_symbol_kind_at, 0x10 | kind.code).symbols
+  expect read_patched(firmware, first_symbol_kind_at, info).symbols
     == if kind.is_read { firmware.symbols } else { [] }
 }
 

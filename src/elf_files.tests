@@ -8,6 +8,13 @@ pub table Flavor | word_size: Int | is_big_endian: Bool {
   big64          | 8              | true
 }
 
+// A `static` variable or function is local.
+pub table Binding | code: u64 {
+  local           | 0
+  global          | 1
+  weak            | 2
+}
+
 type Writer { flavor: Flavor, bytes: List<u8> = [] }
 
 fn Writer.put(edit self, size: Int, numbers: [u64]) {
@@ -28,12 +35,12 @@ fn add_name(edit names: List<u8>, name: Str) -> u64 {
   offset
 }
 
-fn Writer.symbol(edit self, name: u64, symbol: Symbol) {
-  info: u64 = if symbol.is_function { 0x12 } else { 0x11 }  // Both kinds are global.
+fn Writer.symbol(edit self, name: u64, symbol: Symbol, binding: Binding) {
+  kind: u64 = if symbol.is_function { 2 } else { 1 }
   section = u64(symbol.section else 0xfff1)  // This number means that the address is absolute.
   @put(4, [name])
   if not @is_wide() { @words([symbol.address, symbol.size]) }
-  @put(1, [info, 0])
+  @put(1, [(binding.code << 4) | kind, 0])
   @put(2, [section])
   if @is_wide() { @words([symbol.address, symbol.size]) }
 }
@@ -63,7 +70,11 @@ fn header_of(name: u64, section: Section) -> Header {
 
 // The sections have to be numbered from 1. The file has their headers, but not their contents.
 // Its width is the flavor's.
-pub fn elf_file(firmware: Firmware, flavor: Flavor = :little32) -> List<u8> {
+pub fn elf_file(
+  firmware: Firmware,
+  flavor: Flavor = :little32,
+  binding: Binding = :global,
+) -> List<u8> {
   var body = Writer { flavor }, names: List<u8> = [0]
   (header_size, segment_size, section_size): (u64, u64, u64) = if body.is_wide() {
     (64, 56, 64)
@@ -85,8 +96,11 @@ pub fn elf_file(firmware: Firmware, flavor: Flavor = :little32) -> List<u8> {
   }
 
   symbols_at = header_size + u64(body.bytes.size)
-  body.symbol(0, Symbol { name: "", address: 0, size: 0, section: 0 })
-  for symbol in firmware.symbols { body.symbol(add_name(edit names, symbol.name), symbol) }
+  body.symbol(0, Symbol { name: "", address: 0, size: 0, section: 0 }, :local)
+  for symbol in firmware.symbols {
+    body.symbol(add_name(edit names, symbol.name), symbol, binding)
+  }
+
   names_at = header_size + u64(body.bytes.size)
   names_index = u64(headers.size + 1)
   headers.push(Header {
@@ -155,4 +169,10 @@ pub fn vendor() -> Firmware {
     symbol("_estack", 0x2000_1000, 0, 1),
   ]
   Firmware { is_linked: true, is_32_bit: true, sections, symbols, load_images: [] }
+}
+
+// The same, with nothing in RAM but its two buffers.
+pub fn bare_vendor() -> Firmware {
+  whole = vendor()
+  Firmware { ..whole, sections: copy whole.sections[..2], symbols: copy whole.symbols[..2] }
 }

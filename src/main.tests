@@ -2,7 +2,7 @@
 import random
 import system { FakeDisk, FakeEnv, FakeLog, FakeStdout }
 import ./boards { Banks, Board, Ram, addresses, crowded_banks, live_text }
-import ./elf_files { Flavor, elf_file, radio, section, symbol, vendor }
+import ./elf_files { Binding, Flavor, bare_vendor, elf_file, radio, section, symbol, vendor }
 import ./samples { Mode, Sketch, can_fit }
 
 with Env = FakeEnv.new(),
@@ -218,6 +218,40 @@ test "a region is accepted exactly if the file can address its last byte, even w
   is_good = flavor.word_size == 8 or last <= 0xffff_ffff
   expect run_on(elf_file(radio(), flavor), radio_note + extra) == if is_good { 0 } else { 2 }
   expect Log.lines.any(line => line.contains("TOP")) != is_good
+}
+
+test "a static buffer is planned like any other" {
+  file = elf_file(bare_vendor(), binding: each(Binding.all))
+  expect run_on(file, "region RAM 0x20000000 2048\n" + vendor_buffers) == 0
+  expect Stdout.out == """
+    RAM 0x20000000-0x200007ff: 2,048 bytes, with 0 fixed
+
+      buffer  address      size  align  was         live    shares with
+      rx      0x20000000  1,024      4  0x20000000  run     page
+      page    0x20000000  1,024      4  0x20000400  update  rx
+
+      mode    buffers  with fixed  spare
+      run       1,024       1,024  1,024
+      update    1,024       1,024  1,024
+
+      Sharing saves 1,024 bytes. The largest free span is 1,024 bytes, at 0x20000400.
+
+    Everything fits. Sharing saves 1,024 bytes.
+
+    """
+}
+
+test "padding can't free a static variable" {
+  lines = """
+    region RAM 0x20000000 2048
+    modes run update
+    new log size 512 align 4 in RAM
+    padding 0x20000400 512
+    """
+
+  expect run_on(elf_file(bare_vendor(), binding: each(Binding.all)), lines) == 2
+  expect Log.lines == ["overlay: radio.note:4: page is there, so it isn't padding"]
+  expect Stdout.out == ""
 }
 
 test "a miss that no mode's total explains isn't called impossible" {
