@@ -1,5 +1,5 @@
 // These tests call the real Go code, in its sandbox.
-import ./elf_files { Binding, Flavor, elf_file, radio, symbol }
+import ./elf_files { Binding, Flavor, elf_file, radio, section, symbol }
 
 test "a file of either width and byte order reads back, whether or not its symbols are global" {
   var firmware = radio()
@@ -108,5 +108,31 @@ test "a file whose header for .bss has been wiped is refused" {
   for at in start..start + 40 { file[at] = 0 }
   expect Elf.read(file) fails glue.LibraryError {
     message: "it's damaged: the header of section 3 is blank",
+  }
+}
+
+table Code         | size: u64 | has_contents: Bool {
+  whole            | 16        | true
+  empty            | 0         | true
+  not_loaded       | 16        | false
+  empty_not_loaded | 0         | false
+}
+
+test "a file has lost its code only if it lists some, and no section of it is whole" {
+  var kinds = List<Code>(), sections: List<Section> = [section(1, ".data", 0x2000, 16)]
+  for at in 0..each(0..=3) {
+    kind = each(Code.all)
+    kinds.push(kind)
+    text = section(u32(at + 2), ".text", u64(at * 16), kind.size)
+    sections.push(Section { ..text, has_contents: kind.has_contents })
+  }
+
+  firmware = Firmware { ..radio(), sections, symbols: [symbol("a", 0x2000, 4, 1)] }
+  if kinds.is_empty() or kinds.has(:whole) {
+    expect Elf.read(elf_file(firmware)) == firmware
+  } else {
+    expect Elf.read(elf_file(firmware)) fails glue.LibraryError {
+      message: "it has symbols but no code, so use the file that the linker wrote",
+    }
   }
 }

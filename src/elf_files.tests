@@ -64,7 +64,8 @@ fn Writer.section_header(edit self, header: Header) {
 
 fn header_of(name: u64, section: Section) -> Header {
   kind: u64 = if section.has_contents { 1 } else { 8 }
-  flags: u64 = if section.is_writable { 3 } else { 2 }
+  var flags: u64 = if section.is_writable { 3 } else { 2 }
+  if section.name is ".text" | ".ramfunc" { flags |= 4 }  // This marks it as code.
   Header { name, kind, flags, address: section.address, size: section.size }
 }
 
@@ -129,7 +130,7 @@ pub fn elf_file(
 }
 
 pub fn section(index: u32, name: Str, address: u64, size: u64) -> Section {
-  is_writable = name != ".text"
+  is_writable = name is not ".text" | ".ramfunc"
   Section { index, name, address, size, is_writable, has_contents: name != ".bss" }
 }
 

@@ -254,6 +254,32 @@ test "padding can't free a static variable" {
   expect Stdout.out == ""
 }
 
+test "a (NOLOAD) section of code beside .text is accepted, and fixed" {
+  var firmware = bare_vendor()
+  ramfunc = section(3, ".ramfunc", 0x2000_0800, 0x100)
+  firmware.sections.push(elf.Section { ..ramfunc, has_contents: false })
+  expect run_on(elf_file(firmware), "region RAM 0x20000000 2304\n" + vendor_buffers) == 0
+  expect Stdout.out == """
+    RAM 0x20000000-0x200008ff: 2,304 bytes, with 256 fixed
+
+      buffer  address      size  align  was         live    shares with
+      rx      0x20000000  1,024      4  0x20000000  run     page
+      page    0x20000000  1,024      4  0x20000400  update  rx
+
+      fixed                  size  section   holds
+      0x20000800-0x200008ff   256  .ramfunc  no symbol
+
+      mode    buffers  with fixed  spare
+      run       1,024       1,280  1,024
+      update    1,024       1,280  1,024
+
+      Sharing saves 1,024 bytes. The largest free span is 1,024 bytes, at 0x20000400.
+
+    Everything fits. Sharing saves 1,024 bytes.
+
+    """
+}
+
 test "a miss that no mode's total explains isn't called impossible" {
   // The only aligned address is 0x2800, which is 0x700 bytes below the stack.
   extra = "modes idle\nnew fft size 0x701 align 2K live idle"
