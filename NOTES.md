@@ -1,13 +1,7 @@
 # Notes
 
 ## Open questions
-- **Can two modes be active at once?** Taken as no. A buffer whose contents outlast a change of mode has to list both modes, and two jobs that can run side by side need a mode of their own.
-- **May undescribed variables move?** Taken as no, since their alignment is unknown. A relink that packs them closer could fit where this program finds no fit.
-- **Can all damage to an ELF file be refused, as rule 6 asks?** No, since it has no checksum. Damage that leaves a well-formed file, such as a changed size, is read as it stands. So one flipped bit in the size of a stack's section can free the stack. Checking the sections against the segments would catch more, but might refuse some linkers' good files.
-- **Should padding over a symbol with no size be refused?** Taken as no, with a warning, since true padding often begins at a label such as `_edata`. But a variable written in assembly looks the same.
-- **Should "over" be the least that any free span would have to grow?** Taken as the largest span's. With free spans of 100 and 50 bytes, and buffers of 100 and 52, it says 52 bytes over, although 2 more in the smaller span would do.
-- **Does .tbss take memory where the linker laid another section over it?** Taken as yes, since some firmware uses it in place. A buffer that the linker put there has to move, so a full firmware that works can be told that no plan can fit.
-- **How should two variables with the same name and address be told apart?** They can't be, so neither can be described until one is renamed. That happens once two static buffers with one name are overlaid.
+None.
 
 ## Rules that must always hold
 1. Two buffers that can be live together never share a byte.
@@ -15,13 +9,17 @@
 3. Every buffer gets an address that is aligned as I asked, and lies wholly inside its region.
 4. If there's no fit, I get no addresses to use. I'm told how far over the best plan is, and which mode needs the most memory.
 5. The bytes that it says I save are really saved.
-6. A damaged ELF file, or a note that doesn't match it, is refused and never guessed at.
+6. A damaged ELF file, or a note that doesn't match it, is refused and never guessed at. But an ELF file has no checksum, so damage that leaves a well-formed file, such as a changed size, is read as it stands.
 7. No buffer lands on a byte unless a described buffer had it, or my note calls it padding or free.
 8. A `free` line never frees a byte that's in a section, a variable, a load image or a reservation.
 9. A 32-bit firmware never gets a buffer with a byte above 0xffffffff.
 
 ## Other rules
-- "Over" is how much longer the region's largest free span would have to be. It can exceed a mode's shortfall, since a buffer can't be split around fixed bytes.
+- The firmware is in one mode at a time. A buffer whose contents outlast a change of mode has to list both modes, and two jobs that can run side by side need a mode of their own.
+- Undescribed variables don't move, since their alignment is unknown. A relink that packs them closer could fit where this program finds no fit.
+- .tbss takes memory, even under another section. A buffer that the linker put there has to move, so a full firmware that works can be told that no plan can fit.
+- Of two variables with one name and address, one has to be renamed before either can be described.
+- "Over" is how much longer the region's largest free span would have to be, even if a smaller span would need less. It can exceed a mode's shortfall, since a buffer can't be split around fixed bytes.
 - If any region has no fit, only such regions are reported.
 - The saving isn't always the largest possible, even for two buffers. Each buffer gets the lowest address that suits it in the first free span with room, and of the orders tried, one that occupies the fewest bytes is kept. The search doesn't try to leave buffers where they were.
 - The bytes saved are the buffers' sizes less the bytes that they occupy, even if the firmware already shares some.
