@@ -28,6 +28,11 @@ ld -e 0 -Tbss=0x20000000 large.o -o large.elf
 tail -n 1 out | grep '^Everything fits'
 test "$(grep -c '^  v[0-9]' out)" = 3000
 
+grep -v '^free' fits.note > unclaimed.note
+"$PROGRAM" large.elf unclaimed.note > out
+grep '^Warning: RAM has .* bytes unclaimed' out
+test "$(grep -c '^  v[0-9]' out)" = 3000
+
 code=0
 "$PROGRAM" large.elf misses.note > out || code=$?
 test "$code" = 1
