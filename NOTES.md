@@ -1,35 +1,44 @@
 # Notes
 
 ## Open questions
-None.
+- `--script` refuses an odd name for any region, even one that has no buffers and so isn't in the script. Should it only refuse those that it would write?
+- The ticket names three reasons for a link to fail. To keep rules 2 and 3, it also fails if a buffer would be outside the note's region or on a reservation. So a `reserve` line for a heap that follows .bss has to be moved before a block can grow into it. Is that wanted?
 
 ## Rules that must always hold
 1. Two buffers that can be live together never share a byte.
-2. Whatever I haven't described is live always: it stays where it is, and no buffer lands on it.
+2. Whatever I haven't described is live always: it stays where it is, and no buffer lands on it. With `--script`, the linker may move undescribed variables.
 3. Every buffer gets an address that is aligned as I asked, and lies wholly inside its region.
-4. If there's no fit, I get no addresses to use. I'm told how far over the best plan is, and which mode needs the most memory.
+4. If there's no fit, I get no addresses to use. I'm told how far over the best plan is, and which mode needs the most memory. The file of `--script` isn't touched.
 5. The bytes that it says I save are really saved.
 6. A damaged ELF file, or a note that doesn't match it, is refused and never guessed at. But an ELF file has no checksum, so damage that leaves a well-formed file, such as a changed size, is read as it stands.
-7. No buffer lands on a byte unless a described buffer had it, or my note calls it padding or free.
+7. No buffer lands on a byte unless a described buffer had it, or my note calls it padding or free. With `--script` the linker picks the bytes, and a block is never larger than those bytes and the holes of an earlier block together.
 8. A `free` line never frees a byte that's in a section, a variable, a load image or a reservation.
 9. A 32-bit firmware never gets a buffer with a byte above 0xffffffff.
+10. In a firmware that links with the script, every buffer is aligned, and shares no byte with an undescribed variable or a buffer that can be live with it.
+11. `--check` exits with 0 exactly when none of its faults exists.
 
 ## Other rules
 - The firmware is in one mode at a time. A buffer whose contents outlast a change of mode has to list both modes, and two jobs that can run side by side need a mode of their own.
-- Undescribed variables don't move, since their alignment is unknown. A relink that packs them closer could fit where this program finds no fit.
+- Without `--script`, undescribed variables don't move, since their alignment is unknown. A relink that packs them closer could fit where this program finds no fit.
 - .tbss takes memory, even under another section. A buffer that the linker put there has to move, so a full firmware that works can be told that no plan can fit.
 - Of two variables with one name and address, one has to be renamed before either can be described.
-- "Over" is how much longer the region's largest free span would have to be, even if a smaller span would need less. It can exceed a mode's shortfall, since a buffer can't be split around fixed bytes.
+- Without `--script`, "over" is how much longer the region's largest free span would have to be, even if a smaller span would need less. It can exceed a mode's shortfall, since a buffer can't be split around fixed bytes.
 - If any region has no fit, only such regions are reported.
-- The saving isn't always the largest possible, even for two buffers. Each buffer gets the lowest address that suits it in the first free span with room, and of the orders tried, one that occupies the fewest bytes is kept. The search doesn't try to leave buffers where they were.
-- The bytes saved are the buffers' sizes less the bytes that they occupy, even if the firmware already shares some.
+- Without `--script`, the saving isn't always the largest possible, even for two buffers. Each buffer gets the lowest address that suits it in the first free span with room, and of the orders tried, one that occupies the fewest bytes is kept. The search doesn't try to leave buffers where they were.
+- The bytes saved are the buffers' sizes less the bytes that they occupy, even if the firmware already shares some. With `--script`, the holes in a block count as occupied, and a loss in one region is set against a gain in another.
 - If modes tie for the most memory, the one declared first is named.
 - A section or a symbol that's only partly inside the regions is refused. One that's wholly outside is ignored, with a warning if it's a writable section.
 - A section is in memory if it's marked as allocated or writable, has an address other than 0, or holds a symbol that has a size. That takes in a linker script's `(COPY)` stack or heap. One at address 0 with none of those signs looks like debugging data, and has to be reserved.
 - A described buffer has to have a size, and lie in a writable section. Without `in`, it has to lie wholly in one region. Functions and thread-local variables can't be described.
-- A described buffer with initial contents, or one that already shares bytes with a variable that can be live with it, is planned anyway, with a warning.
+- A described buffer with initial contents, or one that already shares bytes with a variable that can be live with it, is planned anyway, with a warning. `--script` refuses it, unless it only shares bytes with another described buffer.
 - Stripped files, unlinked object files and copies that keep the symbols but not the code, such as a .debug file, are refused.
 - A blank section header, other than the first, counts as damage.
 - Regions can't overlap, reservations and padding have to lie inside them, and padding can't cover a symbol that has a size, or any part of a thread-local section. The one exception is a described buffer that another section lies over, since a hole in one overlay can fall in another's buffer.
 - A symbol with no size may be a mere label, or a variable written in assembly. Padding over its address is accepted with a warning, and a fixed span that holds nothing else is listed under its name, unless the span is unclaimed.
 - An alignment is a power of two, and has to be given. A number with a leading zero is refused, since a linker script would read it as octal.
+- An earlier link's block is what lies between the region's own two symbols, `__overlay_REGION_start` and `__overlay_REGION_end`. If one is missing or repeated, or they're out of order, there's no such block. Its holes aren't counted in `--script`'s warning of unclaimed bytes.
+- `--script` counts functions and symbols with no size as a buffer's namesakes, and the script's own symbols too.
+- `--script` writes FILE whole or not at all, before it prints. If it can't, or if FILE is one of the two inputs, it prints no report and exits with 3.
+- `--check` refuses what a plain run refuses. That includes a buffer with no `in` that lies in no one region, and a `padding` line that a variable has moved onto.
+- For `--check`, a symbol with no size overlaps nothing, and a buffer on a reservation is on fixed bytes.
+- An alignment is printed with commas, like every other figure.
