@@ -177,3 +177,37 @@ pub fn bare_vendor() -> Firmware {
   whole = vendor()
   Firmware { ..whole, sections: copy whole.sections[..2], symbols: copy whole.symbols[..2] }
 }
+
+// A firmware whose sections are all like .bss. They're given as starts and sizes, and numbered
+// from 1.
+pub fn in_bss(sections: [(u64, u64)], symbols: [Symbol]) -> Firmware {
+  Firmware {
+    is_linked: true,
+    is_32_bit: true,
+    sections: List.filled_by(
+      sections.size,
+      at => section(u32(at + 1), ".bss", sections[at].0, sections[at].1),
+    ),
+    symbols: copy symbols,
+    load_images: [],
+  }
+}
+
+// A firmware with a block of 72 bytes, in which the 16 before `frame` are a hole.
+pub fn relinked() -> Firmware {
+  sections: List<(u64, u64)> = [
+    (0x2000_0000, 10),
+    (0x2000_0020, 40),
+    (0x2000_0000, 16),
+    (0x2000_0048, 24),
+  ]
+  symbols = [
+    symbol("header", 0x2000_0000, 10, 1),
+    symbol("frame", 0x2000_0020, 40, 2),
+    symbol("key", 0x2000_0000, 16, 3),
+    symbol("ticks", 0x2000_0048, 24, 4),
+    symbol("__overlay_RAM_start", 0x2000_0000, 0, 1),
+    symbol("__overlay_RAM_end", 0x2000_0048, 0, 2),
+  ]
+  in_bss(sections, symbols)
+}

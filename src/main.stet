@@ -1,12 +1,13 @@
-// overlay ELF NOTE
+// overlay [--check] ELF NOTE
 //
-// Exits with 0 if everything fits, 1 if no fit was found, 2 for bad input and 3 if output was lost.
+// Exits with 0 if everything fits or is safe, 1 if not, 2 for bad input and 3 if output was lost.
 import cli
 import io
 import system
 import ./elf { Elf, Firmware }
+import ./faults
 import ./layout
-import ./note { Mistake }
+import ./note { Mistake, Note }
 import ./report
 import ./survey { Survey }
 
@@ -14,6 +15,7 @@ import ./survey { Survey }
 data Options {
   elf: cli.File,   // the linked firmware, with its symbols
   note: cli.File,  // the memory regions, and each buffer's modes and alignment
+  check: Bool,     // judge the addresses as they are
 }
 
 Options is cli.Cli { elf as "ELF", note as "NOTE" }
@@ -28,23 +30,40 @@ fn read_firmware(file: cli.File) -> Firmware {
 fn read_survey(options: Options) -> Survey {
   firmware = read_firmware(options.elf)
   text = io.read_text(options.note.path()) catch e { fail BadInput { message: e.unquoted() } }
-  Survey(firmware, note.parse(text)) catch Mistake { line, message } {
+  survey_for(options, firmware, note.parse(text)) catch Mistake { line, message } {
     place = if line is some(number) { "{options.note}:{number}: " } else { "" }
     fail BadInput { message: place + message }
   }
+}
+
+fn survey_for(options: Options, firmware: Firmware, wanted: Note) -> Survey {
+  if options.check { faults.survey_as_built(firmware, wanted) } else { Survey(firmware, wanted) }
 }
 
 fn report_error(exit_code: u8, message: Str) -> u8 {
   io.report(exit_code, "overlay: {system.unquoted_line(message)}")
 }
 
-fn main() -> u8 {
-  options = cli.read<Options>("overlay") catch e { return cli.report(e) }
-  found = read_survey(options) catch e { return report_error(2, e.message) }
-  verdict = layout.plan_firmware(found)
-  io.write_stdout(report.text(found, verdict)) catch e {
+fn print_report(text: Str, is_good: Bool) -> u8 {
+  io.write_stdout(text) catch e {
     return report_error(3, "the report is incomplete: {e.unquoted()}")
   }
 
-  if verdict is :fits(_) { 0 } else { 1 }
+  if is_good { 0 } else { 1 }
+}
+
+fn run_plan(found: Survey) -> u8 {
+  verdict = layout.plan_firmware(found)
+  print_report(report.text(found, verdict), verdict is :fits(_))
+}
+
+fn run_check(found: Survey) -> u8 {
+  listed = faults.all(found)
+  print_report(report.check_text(listed), listed.is_empty())
+}
+
+fn main() -> u8 {
+  options = cli.read<Options>("overlay") catch e { return cli.report(e) }
+  found = read_survey(options) catch e { return report_error(2, e.message) }
+  if options.check { run_check(found) } else { run_plan(found) }
 }

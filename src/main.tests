@@ -2,7 +2,9 @@
 import random
 import system { FakeDisk, FakeEnv, FakeLog, FakeStdout }
 import ./boards { Banks, Board, Ram, addresses, crowded_banks, live_text }
-import ./elf_files { Binding, Flavor, bare_vendor, elf_file, radio, section, symbol, vendor }
+import ./elf_files {
+  Binding, Flavor, bare_vendor, elf_file, in_bss, radio, relinked, section, symbol, vendor,
+}
 import ./samples { Mode, Sketch, can_fit }
 
 with Env = FakeEnv.new(),
@@ -28,10 +30,10 @@ const vendor_buffers = """
 
 const vendor_note = "region RAM 0x20000000 4096\n" + vendor_buffers
 
-fn run_on(file: [u8], text: [u8]) -> u8 {
+fn run_on(file: [u8], text: [u8], options: Str = "") -> u8 {
   Fs.files["radio.elf"] = copy file
   Fs.files["radio.note"] = copy text
-  Env.arguments = ["radio.elf", "radio.note"]
+  Env.arguments = options.words().map(word => copy word) + ["radio.elf", "radio.note"]
   main()
 }
 
@@ -636,4 +638,79 @@ test "overlays that the linker has made still fit, once their holes are called p
   }
 
   expect run_on(elf_file(firmware), lines + "region RAM 0x2000 {longest}") == 0
+}
+
+const relinked_note = """
+  region RAM 0x20000000 256
+  modes run update
+  buffer header align 32 live run in RAM
+  buffer frame align 32 in RAM
+  reserve stack 0x20000060 64
+
+  """
+
+test "--check passes a safe firmware, and gives no warnings" {
+  key = each("new key size 16 align 4 live update in RAM", "buffer key align 4 live update")
+  expect run_on(elf_file(relinked()), relinked_note + key, "--check") == 0
+  expect Stdout.out == "The firmware is safe.\n"
+}
+
+test "--check lists each kind of fault, in order" {
+  sections: List<(u64, u64)> = [
+    (0x2000_0000, 64),
+    (0x2000_0020, 64),
+    (0x2000_0028, 64),
+    (0x2000_0064, 28),
+  ]
+  symbols = [
+    symbol("rx", 0x2000_0000, 64, 1),
+    symbol("page", 0x2000_0020, 64, 2),
+    symbol("tx", 0x2000_0028, 64, 3),
+    symbol("log", 0x2000_0070, 16, 4),
+    symbol("ticks", 0x2000_0064, 12, 4),
+  ]
+  lines = """
+    region RAM 0x20000000 256
+    region CCM 0x10000000 256
+    modes boot update run
+    buffer rx align 4 live run in RAM
+    buffer page align 32 live boot,update in RAM
+    buffer tx align 32 live run,update in CCM
+    reserve stack 0x2000006c 148
+    """
+
+  expect run_on(elf_file(in_bss(sections, symbols)), lines, "--check") == 1
+  expect Stdout.out == """
+    Fault: tx isn't aligned to 32.
+    Fault: tx isn't inside CCM.
+    Fault: tx is on fixed bytes, from 0x20000064.
+    Fault: tx shares bytes with rx, and both are live in run.
+    Fault: tx shares bytes with page, and both are live in update.
+    Fault: ticks is on the reservation stack.
+    Fault: log is on the reservation stack.
+    The firmware isn't safe.
+
+    """
+}
+
+table NotBuilt | line: Str                   | message: Str {
+  smaller      | "new key size 17 align 4"   | "key has 16 bytes in the ELF file, not 17"
+  larger       | "new key size 15 align 4"   | "key has 16 bytes in the ELF file, not 15"
+  missing      | "new nonce size 16 align 4" | "the ELF file has no variable named nonce"
+  twice        | "new frame size 40 align 4" | "frame is described twice"
+}
+
+test "--check refuses a new buffer that wasn't built as its line says" {
+  wrong = each(NotBuilt.all)
+  expect run_on(elf_file(relinked()), relinked_note + wrong.line, "--check") == 2
+  expect Log.lines == ["overlay: radio.note:6: {wrong.message}"]
+  expect Stdout.out == ""
+}
+
+test "a name can't add a line to what --check prints" {
+  firmware = in_bss([(0x2000, 4)], [symbol("a\nb\u{1b}", 0x2000, 4, 1)])
+  lines = "region RAM 0x2000 4\nmodes run\nreserve stack 0x2000 4"
+  expect run_on(elf_file(firmware), lines, "--check") == 1
+  expect Stdout.out
+    == "Fault: a\u{fffd}b\u{fffd} is on the reservation stack.\nThe firmware isn't safe.\n"
 }

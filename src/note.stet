@@ -58,6 +58,15 @@ pub fn Entry.buffer(self, size: BufferSize, old_start: u64?) -> Buffer {
   Buffer { name: @name, size, alignment: @alignment, liveness: @liveness, old_start }
 }
 
+// The same note, with each `new` line read as a `buffer` line.
+pub fn Note.as_built(self) -> Note {
+  Note { ..self, entries: @entries.map(entry => entry.as_built()) }
+}
+
+pub fn Entry.as_built(self) -> Entry {
+  if @source is :new(_) { Entry { ..self, source: :symbol(none) } } else { self }
+}
+
 type Line { number: Int, keyword: Str, operands: List<Str> }
 
 pub fn parse(text: Str) -> Note {

@@ -1,6 +1,7 @@
 // Words the outcome for the developer.
 import printf
 import unicode
+import ./faults { Fault }
 import ./figures { bytes, count }
 import ./plan { Plan }
 import ./problem { Liveness, Problem }
@@ -29,6 +30,23 @@ pub fn text(found: Survey, verdict: Verdict) -> Text {
 
   // Names come from the user's files, and may hold anything.
   sections.join("\n").split('\n').map(line => printf.replace_control_chars(line)).join("\n")
+}
+
+pub fn check_text(found: [Fault]) -> Text {
+  lines = found.map(fault => "Fault: {printf.replace_control_chars(fault_text(fault))}.\n")
+  lines.join("")
+    + if found.is_empty() { "The firmware is safe.\n" } else { "The firmware isn't safe.\n" }
+}
+
+fn fault_text(fault: Fault) -> Text {
+  match fault {
+    :misaligned(buffer, alignment) => "{buffer} isn't aligned to {count(alignment)}"
+    :outside(buffer, region) => "{buffer} isn't inside {region}"
+    :on_fixed(buffer, from) => "{buffer} is on fixed bytes, from {address_text(from)}"
+    :clash(buffer, earlier, mode) =>
+      "{buffer} shares bytes with {earlier}, and both are live in {mode}"
+    :on_reservation(symbol, reservation) => "{symbol} is on the reservation {reservation}"
+  }
 }
 
 fn plan_section(found: Survey, plan: Plan) -> Text {

@@ -204,6 +204,18 @@ pub fn Survey.undescribed_symbols(self) -> List<Symbol> {
   @firmware.symbols.filter(symbol => not described.has(symbol))
 }
 
+// Returns the undescribed symbols that have a byte in the span.
+pub fn Survey.undescribed_in(self, span: Span) -> List<Symbol> {
+  @firmware.symbols.filter(symbol => {
+    symbol.span().overlaps(span) and not @located.any(one => one.symbol == symbol)
+  })
+}
+
+// Returns the span's lowest fixed byte.
+pub fn Survey.first_fixed_in(self, span: Span) -> i128? {
+  @fixed.filter(fixed => fixed.overlaps(span)).map(fixed => max(fixed.start, span.start)).min()
+}
+
 // Returns the runs of the region's unclaimed bytes, unless the note calls it free.
 pub fn Survey.fixed_unclaimed_in(self, region: Region) -> List<Span> {
   fixed_unclaimed_spans(@firmware, @note, region)
