@@ -57,12 +57,22 @@ fn best_plan(problem: Problem) -> Outcome {
   // Filling the largest gap first gathers the buffers where they can share the most. If that fails,
   // it goes last and takes the overflow, which then says how much longer it has to be.
   gaps = usable_gaps(problem)
-  var best = search(problem, gaps)
-  if best.over > 0 and gaps.size > 1 { best = search(problem, gaps.reversed()) }
+  var best = search(problem, gaps, present_order(problem.buffers, gaps))
+  if best.over > 0 and gaps.size > 1 {
+    reversed = gaps.reversed()
+    best = search(problem, reversed, present_order(problem.buffers, reversed))
+  }
+
   if best.over > 0 { return :over(best.over) }
 
   starts = best.starts.map(start => u64(start))
   :fits(Plan.checked(problem, starts) else panic("the search proposed an unsafe plan"))
+}
+
+// Packs the buffers upward from 0, ending as low as it can. With a gap of no bytes, all that they
+// take is overflow, which is what the search cuts first.
+pub fn tightest_offsets(problem: Problem) -> List<i128> {
+  search(problem, [Span.at(0, 0)], present_order(problem.buffers, [problem.region.span])).starts
 }
 
 // Returns the largest free span, and then the others that are long enough for some buffer.
@@ -84,12 +94,11 @@ type Search {
 
 fn cost(colors: Coloring) -> (i128, i128) { (colors.over, colors.used) }
 
-fn search(problem: Problem, gaps: Gaps) -> Coloring {
+fn search(problem: Problem, gaps: Gaps, take order: List<Size>) -> Coloring {
   buffers = problem.buffers
   need = problem.need_in(problem.busiest_mode())
   ideal = (max(need - gaps.sum(gap => gap.size()), 0), need)
   graph = Conflicts(buffers)
-  order = present_order(buffers, gaps)
   best = coloring.first_fit(buffers, graph, gaps, order)
   var state = Search { buffers, gaps, graph, ideal, order, best }
 

@@ -184,3 +184,19 @@ test "a tight fit of dozens of new buffers is found" {
   buffers = perfect_fit(each(0..60), 8).map(one => Buffer { ..one, old_start: none })
   expect best_plan(problem_in(Span.at(0, 8 * 256), buffers)) is :fits(_)
 }
+
+fn block_size(buffers: [Buffer]) -> i128? {
+  offsets = tightest_offsets(problem_in(Span.at(0, 1 << 20), buffers))
+  List.filled_by(buffers.size, at => offsets[at] + buffers[at].size).max()
+}
+
+test "a block is no larger than a hard fit of up to 8 buffers" {
+  (size, placed) = hard_fits()[each(0..4)]
+  expect block_size(placed.map(one => one.0)) is some(found) and found <= size
+}
+
+test "a tight block is found for dozens of new buffers, and found again for hundreds" {
+  seed = each(0..10)
+  expect block_size(perfect_fit(seed, 8).map(one => Buffer { ..one, old_start: none })) == 8 * 256
+  expect block_size(perfect_fit(seed, 60)) == 60 * 256
+}
