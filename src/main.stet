@@ -1,26 +1,30 @@
-// overlay [--check] ELF NOTE
+// overlay [--script FILE | --check] ELF NOTE
 //
 // Exits with 0 if everything fits or is safe, 1 if not, 2 for bad input and 3 if output was lost.
 import cli
 import io
 import system
+import ./blocks
 import ./elf { Elf, Firmware }
 import ./faults
 import ./layout
 import ./note { Mistake, Note }
 import ./report
+import ./script
 import ./survey { Survey }
 
 // Plans which of a firmware's buffers can share memory.
 data Options {
-  elf: cli.File,   // the linked firmware, with its symbols
-  note: cli.File,  // the memory regions, and each buffer's modes and alignment
-  check: Bool,     // judge the addresses as they are
-}
+  elf: cli.File,      // the linked firmware, with its symbols
+  note: cli.File,     // the memory regions, and each buffer's modes and alignment
+  script: cli.File?,  // gather the buffers into blocks, and write their linker script to FILE
+  check: Bool,        // judge the addresses as they are
+} where script is none or not check, "--script and --check can't be combined"
 
-Options is cli.Cli { elf as "ELF", note as "NOTE" }
+Options is cli.Cli { elf as "ELF", note as "NOTE", script as "--script FILE" }
 
 type BadInput { message: Text }
+type NotSaved { message: Text }
 
 fn read_firmware(file: cli.File) -> Firmware {
   contents = io.read(file.path()) catch e { fail BadInput { message: e.unquoted() } }
@@ -57,6 +61,29 @@ fn run_plan(found: Survey) -> u8 {
   print_report(report.text(found, verdict), verdict is :fits(_))
 }
 
+fn run_script(found: Survey, file: Path, inputs: [Path]) -> u8 {
+  verdict = blocks.gather(found)
+  if verdict is :fits(planned) {
+    save_script(file, script.text(planned, found.note.reservations), inputs) catch e {
+      return report_error(3, "the script wasn't written: {e.message}")
+    }
+  }
+
+  print_report(report.blocks_text(found, verdict), verdict is :fits(_))
+}
+
+fn save_script(file: Path, text: Str, inputs: [Path]) {
+  {
+    if inputs.any(input => io.is_same_file(file, input)) {
+      fail NotSaved { message: "it would replace one of the inputs" }
+    }
+
+    io.save_or_print(file, add => add(text))
+  } catch io.Error(e) {
+    fail NotSaved { message: e.unquoted() }
+  }
+}
+
 fn run_check(found: Survey) -> u8 {
   listed = faults.all(found)
   print_report(report.check_text(listed), listed.is_empty())
@@ -65,5 +92,9 @@ fn run_check(found: Survey) -> u8 {
 fn main() -> u8 {
   options = cli.read<Options>("overlay") catch e { return cli.report(e) }
   found = read_survey(options) catch e { return report_error(2, e.message) }
+  if options.script is some(file) {
+    return run_script(found, file.path(), [options.elf.path(), options.note.path()])
+  }
+
   if options.check { run_check(found) } else { run_plan(found) }
 }

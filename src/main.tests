@@ -8,7 +8,7 @@ import ./elf_files {
 import ./samples { Mode, Sketch, can_fit }
 
 with Env = FakeEnv.new(),
-  Fs, Disk = FakeDisk.new(),
+  Fs, Disk, FileInfo, FileControl = FakeDisk.new(),
   Log = FakeLog.new(),
   Stdout, Console = FakeStdout.new()
 
@@ -713,4 +713,123 @@ test "a name can't add a line to what --check prints" {
   expect run_on(elf_file(firmware), lines, "--check") == 1
   expect Stdout.out
     == "Fault: a\u{fffd}b\u{fffd} is on the reservation stack.\nThe firmware isn't safe.\n"
+}
+
+// Runs --script, and checks that its file is replaced only if everything fits.
+fn run_script_on(firmware: Firmware, text: Str) -> u8 {
+  Fs.files["overlay.ld"] = copy "earlier".bytes
+  code = run_on(elf_file(firmware), text, "--script overlay.ld")
+  expect (Fs.files.get("overlay.ld") is some(saved) and saved == "earlier".bytes) == (code != 0)
+  code
+}
+
+// Its buffers have undescribed variables between them.
+fn scattered() -> Firmware {
+  symbols = [
+    symbol("self_test", 0x2000_0000, 1024, 1),
+    symbol("ticks", 0x2000_0400, 256, 1),
+    symbol("samples", 0x2000_0500, 1024, 1),
+    symbol("state", 0x2000_0900, 256, 1),
+    symbol("page", 0x2000_0a00, 1536, 1),
+  ]
+  in_bss([(0x2000_0000, 4096)], symbols)
+}
+
+const scattered_note = """
+  region RAM 0x20000000 5120
+  modes boot measure update
+  buffer self_test align 4 live boot in RAM
+  buffer samples align 32 live measure in RAM
+  buffer page align 256 live update in RAM
+
+  """
+
+test "a block can use the room that lies between undescribed variables" {
+  extra = "new spectrum size 2559 align 32 live measure in RAM"
+  expect run_script_on(scattered(), scattered_note + extra) == 0
+  expect Stdout.out == """
+    RAM: a block of 3,583 bytes, aligned to 256, leaves 1 byte spare.
+
+    Warning: RAM has 1,024 bytes unclaimed. Reserve any stack or heap there, then add "free RAM".
+
+    Everything fits. Sharing saves 2,560 bytes.
+
+    """
+}
+
+test "if a block is over, only such blocks are listed" {
+  extra = """
+    new scratch size 64 align 8 in CCM
+    new image size 2312 align 4 live update in RAM
+    reserve stack 0x20001100 768
+    free CCM
+    free RAM
+    """
+
+  expect run_script_on(scattered(), "region CCM 0x10000000 1024\n" + scattered_note + extra) == 1
+  expect Stdout.out == """
+    RAM: a block of 3,848 bytes, aligned to 256, is 8 bytes over. Mode update needs the most memory, 5,128 bytes.
+
+    No fit was found, so no addresses are proposed.
+
+    """
+}
+
+test "each region with buffers gets a line, and the saving is never negative" {
+  symbols = [
+    symbol("header", 0x2000_0000, 10, 1),
+    symbol("pad", 0x2000_000a, 22, 1),
+    symbol("frame", 0x2000_0020, 40, 1),
+    symbol("key", 0x2000_0048, 8, 1),
+  ]
+  lines = """
+    region CCM 0x10000000 72
+    region SDRAM 0x60000000 4096
+    region RAM 0x20000000 256
+    modes run update
+    buffer header align 32 live run in CCM
+    buffer frame align 32 in CCM
+    buffer key align 4 live update in RAM
+    new nonce size 6 align 2 live run in RAM
+    free CCM
+    """
+
+  expect run_script_on(in_bss([(0x2000_0000, 256)], symbols), lines) == 0
+  expect Stdout.out == """
+    CCM: a block of 72 bytes, aligned to 32, leaves 0 bytes spare.
+    RAM: a block of 8 bytes, aligned to 4, leaves 50 bytes spare.
+
+    Everything fits. Sharing saves 0 bytes.
+
+    """
+}
+
+test "a note with no buffers gets a script with no blocks" {
+  expect run_script_on(scattered(), "region RAM 0x20000000 5120\nmodes run") == 0
+  expect Stdout.out == "Everything fits. Sharing saves 0 bytes.\n"
+}
+
+test "a block may fit only if it has over 8 buffers, and each mode's total would" {
+  (count, room) = (each(8, 9), each(7..=10))
+  var lines = "region R 0 {room}\nfree R\nmodes idle run\n"
+  for at in 0..count { lines.add("new v{at} size 1 align 2 live run\n") }
+  expect run_script_on(in_bss([], []), lines) == 1
+  size = 2 * count - 1
+  outlook = if count == 9 and room >= 9 { " A fit may exist." } else { "" }
+  expect Stdout.out.starts_with(
+    "R: a block of {size} bytes, aligned to 2, is {size - room} bytes over. "
+      + "Mode run needs the most memory, {count} bytes.{outlook}\n\n"
+  )
+}
+
+test "--script and --check can't be combined" {
+  expect run_on(elf_file(scattered()), scattered_note, "--check --script overlay.ld") == 2
+  expect Stdout.out == "" and not Fs.files.has("overlay.ld")
+}
+
+test "a script that can't be written, or would replace an input, exits with 3" {
+  (file, target) = (elf_file(scattered()), each("missing/overlay.ld", "radio.elf", "radio.note"))
+  expect run_on(file, scattered_note, "--script {target}") == 3
+  expect Stdout.out == "" and Log.lines[0].starts_with("overlay: the script wasn't written: ")
+  expect Fs.files.get("radio.elf") == file and Fs.files.get("radio.note") == scattered_note.bytes
 }

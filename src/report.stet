@@ -1,6 +1,7 @@
 // Words the outcome for the developer.
 import printf
 import unicode
+import ./blocks { Estimate }
 import ./faults { Fault }
 import ./figures { bytes, count }
 import ./plan { Plan }
@@ -14,18 +15,49 @@ import ./warnings
 const max_names = 3
 
 pub fn text(found: Survey, verdict: Verdict) -> Text {
-  var sections = match verdict {
-    :fits(plans) => plans.map(plan => plan_section(found, plan))
-    :no_fit(misses) => misses.map(miss => miss_section(found, miss.problem, miss.over))
+  (sections, saving): (List<Text>, i128?) = match verdict {
+    :fits(plans) =>
+      (plans.map(plan => plan_section(found, plan)), plans.sum(plan => plan.bytes_saved()))
+    :no_fit(misses) => (misses.map(miss => miss_section(found, miss.problem, miss.over)), none)
   }
 
-  cautions = warnings.all(found).map(warning => "Warning: {warning}\n")
-  if not cautions.is_empty() { sections.push(cautions.join("")) }
+  concluded(sections, warnings.all(found), saving)
+}
 
-  sections.push(match verdict {
-    :fits(plans) =>
-      "Everything fits. Sharing saves {bytes(plans.sum(plan => plan.bytes_saved()))}.\n"
-    :no_fit(_) => "No fit was found, so no addresses are proposed.\n"
+pub fn blocks_text(found: Survey, verdict: blocks.Verdict) -> Text {
+  (lines, saving): (List<Text>, i128?) = match verdict {
+    :fits(planned) =>
+      (planned.map(block => block_line(block.estimate)), blocks.bytes_saved(planned))
+    :no_fit(misses) => (misses.map(miss => block_line(miss)), none)
+  }
+
+  concluded(if lines.is_empty() { [] } else { [lines.join("")] }, warnings.all(found), saving)
+}
+
+fn block_line(estimate: Estimate) -> Text {
+  (problem, spare) = (estimate.problem, estimate.spare())
+  block = "{problem.region.name}: a block of {bytes(estimate.size)}, aligned to {count(estimate.alignment)}"
+  if spare >= 0 { return "{block}, leaves {bytes(spare)} spare.\n" }
+
+  mode = problem.busiest_mode()
+  may_fit = spare_in(problem, mode) >= 0 and not search.tries_every_order(problem)
+  outlook = if may_fit { " A fit may exist." } else { "" }
+  "{block}, is {bytes(-spare)} over. {busiest_text(problem, mode)}{outlook}\n"
+}
+
+fn busiest_text(problem: Problem, mode: Str) -> Text {
+  "Mode {mode} needs the most memory, {bytes(total_in(problem, mode))}."
+}
+
+// Adds the warnings and the last line. There's a saving only if everything fits.
+fn concluded(take sections: List<Text>, cautions: [Text], saving: i128?) -> Text {
+  if not cautions.is_empty() {
+    sections.push(cautions.map(warning => "Warning: {warning}\n").join(""))
+  }
+
+  sections.push(match saving {
+    some(saved) => "Everything fits. Sharing saves {bytes(saved)}.\n"
+    none => "No fit was found, so no addresses are proposed.\n"
   })
 
   // Names come from the user's files, and may hold anything.
@@ -77,7 +109,7 @@ fn miss_section(found: Survey, problem: Problem, over: i128) -> Text {
 
   summary = """
     The best plan is {bytes(over)} over: the largest free span would have to be that much longer.
-    Mode {mode} needs the most memory, {bytes(total_in(problem, mode))}.
+    {busiest_text(problem, mode)}
     {outlook}
     """
 
