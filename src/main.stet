@@ -41,7 +41,10 @@ fn read_survey(options: Options) -> Survey {
 }
 
 fn survey_for(options: Options, firmware: Firmware, wanted: Note) -> Survey {
-  if options.check { faults.survey_as_built(firmware, wanted) } else { Survey(firmware, wanted) }
+  if options.check { return faults.survey_as_built(firmware, wanted) }
+  found = Survey(firmware, wanted)
+  if options.script is not none { script.check(found) }
+  found
 }
 
 fn report_error(exit_code: u8, message: Str) -> u8 {

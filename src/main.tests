@@ -833,3 +833,38 @@ test "a script that can't be written, or would replace an input, exits with 3" {
   expect Stdout.out == "" and Log.lines[0].starts_with("overlay: the script wasn't written: ")
   expect Fs.files.get("radio.elf") == file and Fs.files.get("radio.note") == scattered_note.bytes
 }
+
+test "--script refuses one of two variables with the same name" {
+  symbols = [
+    symbol("packet", 0x2000_0000, 256, 1),
+    symbol("packet", 0x2000_0100, 256, 1),
+    symbol("page", 0x2000_0200, 512, 1),
+  ]
+  lines = """
+    region RAM 0x20000000 1024
+    modes run update
+    buffer packet@0x20000000 align 4 live run in RAM
+    buffer page align 4 live update in RAM
+    """
+
+  expect run_script_on(in_bss([(0x2000_0000, 1024)], symbols), lines) == 2
+  expect Log.lines
+    == ["overlay: radio.note:3: another symbol is named packet too, so rename one of them"]
+  expect Stdout.out == ""
+}
+
+test "--script refuses a buffer with initial contents" {
+  sections = [section(1, ".data", 0x2000_0000, 64), section(2, ".bss", 0x2000_0040, 64)]
+  symbols = [symbol("sine_table", 0x2000_0000, 64, 1), symbol("page", 0x2000_0040, 64, 2)]
+  lines = """
+    region RAM 0x20000000 128
+    modes run update
+    buffer sine_table align 4 live run in RAM
+    buffer page align 4 live update in RAM
+    """
+
+  expect run_script_on(Firmware { ..radio(), sections, symbols }, lines) == 2
+  expect Log.lines
+    == ["overlay: radio.note:3: sine_table has initial contents in .data, which a block would lose"]
+  expect Stdout.out == ""
+}

@@ -6,9 +6,11 @@
 // two did, it would stop checking any section for overlaps, even one that's pinned on top of the
 // block.
 import ./blocks { Block }
-import ./note { Reservation }
+import ./elf { Symbol }
+import ./note { Entry, Mistake, Reservation }
 import ./problem { Buffer, Region }
 import ./spans { Span, address_text }
+import ./survey { Survey }
 
 const heading = """
   /* Written by overlay --script. Compile with -fdata-sections, and INCLUDE this in SECTIONS, ahead
@@ -24,6 +26,44 @@ fn end_symbol(region: Region) -> Text { "__overlay_{region.name}_end" }
 
 fn block_section(region: Region) -> Text { ".overlay_block.{region.name}" }
 fn buffer_section(name: Str) -> Text { ".overlay_buffer.{name}" }
+
+// Refuses what the script couldn't name, or couldn't move without harm.
+pub fn check(found: Survey) {
+  regions = found.note.regions
+  if regions.first_where(region => not is_plain(region.name)) is some(region) {
+    fail Mistake { line: none, message: "the name of region {region.name} {plain_rule}" }
+  }
+
+  by_name = found.firmware.symbols.group_by(symbol => symbol.name)
+  own_symbols =
+    regions.flat_map(region => [start_symbol(region), end_symbol(region), copy saved_dot])
+  for at, entry in found.note.entries {
+    if not is_plain(entry.name) { fail entry.mistake("the name {entry.name} {plain_rule}") }
+    if (by_name.get(entry.name) else []).size > 1 or own_symbols.has(entry.name) {
+      fail entry.mistake("another symbol is named {entry.name} too, so rename one of them")
+    }
+
+    if found.located[at].symbol is some(symbol) { check_movable(entry, symbol, found) }
+  }
+}
+
+const plain_rule = "can only have ASCII letters, digits, _, . and $ in a linker script"
+
+fn is_plain(name: Str) -> Bool {
+  name.bytes.all(byte => byte is 'a'..='z' | 'A'..='Z' | '0'..='9' | '_' | '.' | '$')
+}
+
+fn check_movable(entry: Entry, symbol: Symbol, found: Survey) {
+  if found.firmware.section_of(symbol) is some(section) and section.has_contents {
+    fail entry.mistake(
+      "{entry.name} has initial contents in {section.name}, which a block would lose"
+    )
+  }
+
+  if found.undescribed_in(symbol.span()).first() is some(other) {
+    fail entry.mistake("{entry.name} shares bytes with {other.name}, which isn't described")
+  }
+}
 
 pub fn text(planned: [Block], reservations: [Reservation]) -> Text {
   heading + planned.map(block => block_text(block, reservations)).join("")
