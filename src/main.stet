@@ -28,7 +28,8 @@ type NotSaved { message: Text }
 
 fn read_firmware(file: cli.File) -> Firmware {
   contents = io.read(file.path()) catch e { fail BadInput { message: e.unquoted() } }
-  Elf.read(contents) catch e { fail BadInput { message: "{file}: {e.message}" } }
+  firmware = Elf.read(contents) catch e { fail BadInput { message: "{file}: {e.message}" } }
+  script.read_back(firmware)
 }
 
 fn read_survey(options: Options) -> Survey {

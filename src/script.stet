@@ -6,7 +6,7 @@
 // two did, it would stop checking any section for overlaps, even one that's pinned on top of the
 // block.
 import ./blocks { Block }
-import ./elf { Symbol }
+import ./elf { Firmware, Section, Symbol }
 import ./note { Entry, Mistake, Reservation }
 import ./problem { Buffer, Region }
 import ./spans { Span, address_text }
@@ -24,8 +24,28 @@ const saved_dot = "__overlay_dot"
 fn start_symbol(region: Region) -> Text { "__overlay_{region.name}_start" }
 fn end_symbol(region: Region) -> Text { "__overlay_{region.name}_end" }
 
-fn block_section(region: Region) -> Text { ".overlay_block.{region.name}" }
-fn buffer_section(name: Str) -> Text { ".overlay_buffer.{name}" }
+const block_prefix = ".overlay_block."
+const buffer_prefix = ".overlay_buffer."
+
+// Gives the script's sections their meaning, in a firmware that was linked with it. A block's
+// section holds nothing, so it claims no bytes. A buffer's has no contents, though ld fills it with
+// zeros.
+pub fn read_back(firmware: Firmware) -> Firmware {
+  sections = firmware.sections.filter(section => not is_block(section, firmware)).map(section => {
+    Section {
+      ..section,
+      has_contents: section.has_contents and not section.name.starts_with(buffer_prefix),
+    }
+  })
+
+  Firmware { ..firmware, sections }
+}
+
+fn is_block(section: Section, firmware: Firmware) -> Bool {
+  section.name.starts_with(block_prefix)
+    and not section.has_contents
+    and not firmware.symbols.any(symbol => symbol.section == section.index and symbol.size > 0)
+}
 
 // Refuses what the script couldn't name, or couldn't move without harm.
 pub fn check(found: Survey) {
@@ -75,7 +95,7 @@ fn block_text(block: Block, reservations: [Reservation]) -> Text {
   var lines = """
 
     {saved_dot} = ABSOLUTE(.);
-    {block_section(region)} (NOLOAD) : ALIGN({block.estimate.alignment}) \{
+    {block_prefix}{region.name} (NOLOAD) : ALIGN({block.estimate.alignment}) \{
       {start} = .;
       . += {block.estimate.size};
       {end} = .;
@@ -93,7 +113,7 @@ fn block_text(block: Block, reservations: [Reservation]) -> Text {
 }
 
 fn buffer_text(buffer: Buffer, offset: u64, region: Region, reserved: [Span]) -> Text {
-  (name, section) = (buffer.name, buffer_section(buffer.name))
+  (name, section) = (buffer.name, "{buffer_prefix}{buffer.name}")
   address = "ABSOLUTE({start_symbol(region)}) + {offset}"
 
   // Some targets keep small or large variables apart. No code may use a new buffer yet, so it's

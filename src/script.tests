@@ -1,5 +1,4 @@
-import ./elf { Firmware }
-import ./elf_files { radio, symbol }
+import ./elf_files { radio, section, symbol }
 
 fn refusal(extra: [Symbol], lines: Str) -> Text? {
   firmware = Firmware { ..radio(), symbols: radio().symbols + extra }
@@ -44,4 +43,18 @@ test "a name may have only letters, digits, _, . and $, even that of a region wi
   message = refusal([], line)
   expect (message is none) == is_good
   expect is_good or message is some(text) and text.contains(" a{char} can only have ")
+}
+
+test "only a block's section that holds nothing is left out of a relinked firmware" {
+  block = Section { ..section(4, ".overlay_block.RAM", 0x3000, 8), has_contents: each(true, false) }
+  inside = symbol("inside", 0x3000, each(0, 1), 4)
+  firmware = Firmware {
+    ..radio(),
+    sections: radio().sections + [block],
+    symbols: radio().symbols + [inside],
+  }
+
+  is_left_out = not block.has_contents and inside.size == 0
+  expect read_back(firmware)
+    == if is_left_out { Firmware { ..firmware, sections: radio().sections } } else { firmware }
 }

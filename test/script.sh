@@ -81,7 +81,7 @@ for pair in '-m32 elf_i386' '-m64 elf_x86_64'; do
   link || fail "$(cat err)"
   cp firmware.elf first.elf
   flash=$(flash_size)
-  "$PROGRAM" --script overlay.ld first.elf note > planned
+  "$PROGRAM" --script overlay.ld first.elf note > out
 
   added=-DADDED
   link || fail "$(cat err)"
@@ -96,6 +96,19 @@ for pair in '-m32 elf_i386' '-m64 elf_x86_64'; do
   expect_at spectrum 10000040
   expect_at scratch.0 10000040
   expect_at '__overlay_2nd.$_end' 100000a4
+  "$PROGRAM" --check firmware.elf note > out || fail "$(cat out)"
+
+  # With or without --script, the relinked firmware can be planned again.
+  sed 's/^new spectrum size 100/buffer spectrum/' note > built
+  "$PROGRAM" --script again.ld firmware.elf built > out
+  diff - out <<'END'
+RAM: a block of 16 bytes, aligned to 8, leaves 996 bytes spare.
+2nd.$: a block of 100 bytes, aligned to 64, leaves 156 bytes spare.
+
+Everything fits. Sharing saves 48 bytes.
+END
+  "$PROGRAM" firmware.elf built > out || fail "$(cat out)"
+  if grep Warning out; then exit 1; fi
 
   expect_no_link 'spectrum is missing' '/spectrum/d'
   expect_no_link 'rx is missing' 's/rx\[12\] ALIGNED(4)/& = {1}/'
