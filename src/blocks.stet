@@ -1,4 +1,5 @@
 // Gathers each region's buffers into one block, whose address the linker picks, for --script.
+import ./elf { Firmware }
 import ./plan { Plan }
 import ./problem { Alignment, Buffer, Problem, Region }
 import ./search
@@ -15,7 +16,35 @@ pub type Verdict = fits(List<Block>) | no_fit(List<Estimate>)
 
 pub fn Estimate.spare(self) -> i128 { @problem.region.span.size() - @problem.fixed_size() - @size }
 
-pub fn gather(found: Survey) -> Verdict { gather_regions(found.problems()) }
+// These two symbols mark a region's block in the linked firmware.
+pub fn start_symbol(region: Region) -> Text { "__overlay_{region.name}_start" }
+pub fn end_symbol(region: Region) -> Text { "__overlay_{region.name}_end" }
+
+// Returns the unclaimed bytes in the block of an earlier link, which would otherwise be fixed.
+pub fn old_holes(found: Survey, region: Region) -> List<Span> {
+  block = old_block(found.firmware, region) else return []
+  spans.uncovered(block, spans.uncovered(block, found.fixed_unclaimed_in(region)))
+}
+
+fn old_block(firmware: Firmware, region: Region) -> Span? {
+  start = try address_of(firmware, start_symbol(region))
+  end = try address_of(firmware, end_symbol(region))
+  if start <= end { Span { start, end } } else { none }
+}
+
+fn address_of(firmware: Firmware, name: Str) -> u64? {
+  [symbol] = firmware.symbols.filter(one => one.name == name) else return none
+  symbol.address
+}
+
+pub fn gather(found: Survey) -> Verdict {
+  gather_regions(found.problems().map(problem => without_old_holes(problem, found)))
+}
+
+fn without_old_holes(problem: Problem, found: Survey) -> Problem {
+  free = problem.free_spans() + old_holes(found, problem.region)
+  Problem { ..problem, fixed: spans.uncovered(problem.region.span, free) }
+}
 
 fn gather_regions(problems: [Problem]) -> Verdict {
   var blocks = List<Block>(), misses = List<Estimate>()

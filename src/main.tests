@@ -868,3 +868,55 @@ test "--script refuses a buffer with initial contents" {
     == ["overlay: radio.note:3: sine_table has initial contents in .data, which a block would lose"]
   expect Stdout.out == ""
 }
+
+const replanned_note = """
+  region RAM 0x20000000 100
+  modes run update
+  buffer header align 32 live run in RAM
+  buffer frame align 32 in RAM
+  buffer key align 4 live update in RAM
+
+  """
+
+test "the holes in an earlier block are free for the next" {
+  expect run_script_on(relinked(), replanned_note) == 0
+  expect Stdout.out == """
+    RAM: a block of 72 bytes, aligned to 32, leaves 0 bytes spare.
+
+    Warning: RAM has 4 bytes unclaimed. Reserve any stack or heap there, then add "free RAM".
+
+    Everything fits. Sharing saves 0 bytes.
+
+    """
+}
+
+test "without --script, those holes are unclaimed like any others" {
+  expect run_on(elf_file(relinked()), replanned_note) == 0
+  expect Stdout.out.contains("Warning: RAM has 20 bytes unclaimed.")
+}
+
+test "what's reserved or undescribed in an earlier block stays fixed" {
+  var firmware = relinked(), lines = copy replanned_note
+  if each(true, false) {
+    lines.add("reserve mailbox 0x20000010 1")
+  } else {
+    firmware.symbols.push(symbol("mailbox", 0x2000_0010, 1, none))
+  }
+
+  expect run_script_on(firmware, lines) == 1
+  expect Stdout.out.contains("is 1 byte over. Mode update needs the most memory, 85 bytes.\n")
+}
+
+test "there's no earlier block unless its two symbols mark one" {
+  var firmware = relinked()
+  match each(0..5) {
+    0 => _ = firmware.symbols.remove(4)
+    1 => _ = firmware.symbols.remove(5)
+    2 => firmware.symbols[4].address += 0x50
+    3 => firmware.symbols[5].name = "__overlay_CCM_end"
+    else => firmware.symbols.push(symbol("__overlay_RAM_end", 0x2000_0064, 0, 4))
+  }
+
+  expect run_script_on(firmware, replanned_note) == 1
+  expect Stdout.out.contains("is 16 bytes over.") and Stdout.out.contains("20 bytes unclaimed.")
+}

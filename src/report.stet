@@ -31,7 +31,9 @@ pub fn blocks_text(found: Survey, verdict: blocks.Verdict) -> Text {
     :no_fit(misses) => (misses.map(miss => block_line(miss)), none)
   }
 
-  concluded(if lines.is_empty() { [] } else { [lines.join("")] }, warnings.all(found), saving)
+  cautions =
+    warnings.all(found, found.note.regions.flat_map(region => blocks.old_holes(found, region)))
+  concluded(if lines.is_empty() { [] } else { [lines.join("")] }, cautions, saving)
 }
 
 fn block_line(estimate: Estimate) -> Text {

@@ -5,7 +5,7 @@
 // ordinary sections, ld would reject the overlaps, unless two happened to start together. And if
 // two did, it would stop checking any section for overlaps, even one that's pinned on top of the
 // block.
-import ./blocks { Block }
+import ./blocks { Block, end_symbol, start_symbol }
 import ./elf { Firmware, Section, Symbol }
 import ./note { Entry, Mistake, Reservation }
 import ./problem { Buffer, Region }
@@ -20,9 +20,6 @@ const heading = """
 
 // This symbol keeps the location counter, which a block in another region mustn't carry off.
 const saved_dot = "__overlay_dot"
-
-fn start_symbol(region: Region) -> Text { "__overlay_{region.name}_start" }
-fn end_symbol(region: Region) -> Text { "__overlay_{region.name}_end" }
 
 const block_prefix = ".overlay_block."
 const buffer_prefix = ".overlay_buffer."

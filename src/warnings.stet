@@ -2,9 +2,11 @@
 import ./elf { Firmware, Section, Symbol }
 import ./figures
 import ./problem { Region }
+import ./spans { Span }
 import ./survey { Located, Survey }
 
-pub fn all(found: Survey) -> List<Text> {
+// `freed` has any unclaimed bytes that count as free without a `free` line.
+pub fn all(found: Survey, freed: [Span] = []) -> List<Text> {
   undescribed = found.undescribed_symbols()
   var warnings = found.firmware.sections.filter_map(section => outside_regions(section, found))
   for index, one in found.located {
@@ -19,12 +21,13 @@ pub fn all(found: Survey) -> List<Text> {
 
   warnings
     + labels_in_padding(found)
-    + found.note.regions.filter_map(region => unclaimed_bytes(region, found))
+    + found.note.regions.filter_map(region => unclaimed_bytes(region, found, freed))
 }
 
-fn unclaimed_bytes(region: Region, found: Survey) -> Text? {
+fn unclaimed_bytes(region: Region, found: Survey, freed: [Span]) -> Text? {
   if not found.located.any(one => one.region == region) { return none }
-  size = found.fixed_unclaimed_in(region).sum(span => span.size())
+  unclaimed = found.fixed_unclaimed_in(region).flat_map(span => spans.uncovered(span, freed))
+  size = unclaimed.sum(span => span.size())
   if size == 0 { return none }
   advice = "Reserve any stack or heap there, then add \"free {region.name}\"."
   "{region.name} has {figures.bytes(size)} unclaimed. {advice}"
