@@ -920,3 +920,64 @@ test "there's no earlier block unless its two symbols mark one" {
   expect run_script_on(firmware, replanned_note) == 1
   expect Stdout.out.contains("is 16 bytes over.") and Stdout.out.contains("20 bytes unclaimed.")
 }
+
+test "the saved script and the printed blocks keep every rule, byte by byte" (banks: Banks) {
+  check_blocks(Board(banks))
+}
+
+test "so do those of three crowded regions" {
+  check_blocks(Board(crowded_banks(each(0..100), each(true, false))))
+}
+
+fn check_blocks(board: Board) {
+  code = run_script_on(board.firmware, board.note)
+  expect code is 0 | 1
+  printed = Stdout.out.utf8_lossy()
+  var saved = 0, expected = ""
+  for ram in board.rams {
+    alignment = ram.wanted.map(one => one.sketch.alignment).max() else continue
+    size = printed.cut_text("{ram.name}: a block of ").1?.cut(' ').0.to_int()
+    if ram.wanted.size <= 4 {
+      room = List.filled_by(ram.free.size, byte => byte)
+      fits = Mode.all.all(mode => ram.need_in(mode) <= room.size)
+        and can_fit(ram.wanted.map(one => one.sketch), room, [])
+      expect fits == (code == 0 or size is none)
+    }
+
+    if code == 1 and size is none { continue }
+    taken = size else panic("each block that fits is listed")
+    expected.add("{ram.name}: a block of {bytes_text(taken)}, aligned to {alignment}, ")
+    if code == 1 {
+      expected.add("is {bytes_text(taken - ram.free.size)} over.\n")
+    } else {
+      expected.add("leaves {bytes_text(ram.free.size - taken)} spare.\n")
+      check_block(ram, taken, alignment)
+      saved += ram.wanted.sum(one => Int(one.sketch.size)) - taken
+    }
+  }
+
+  listed = printed.lines().filter(line => line.starts_with("RAM"))
+  expect listed.map(line => "{line.cut_text(" Mode ").0}\n").join("") == expected
+  check_warnings(board)
+  expect code == 1
+    or printed.ends_with("Everything fits. Sharing saves {bytes_text(max(saved, 0))}.\n")
+}
+
+// Reads each buffer's offset from the script, and gives it its bytes in each mode.
+fn check_block(ram: Ram, size: Int, alignment: u64) {
+  saved = (Fs.files.get("overlay.ld") else panic("it was saved")).utf8_lossy()
+  start = "__overlay_{ram.name}_start"
+  expect saved.contains("ALIGN({alignment}) \{\n  {start} = .;\n  . += {size};\n")
+  var owned = Set<(Mode, u64)>(), end: u64 = 0
+  for one in ram.wanted {
+    after = saved.cut_text("\n.overlay_buffer.{one.name} ABSOLUTE({start}) + ").1
+    offset = after?.cut(' ').0.to_u64() else panic("each buffer has a section")
+    expect offset % one.sketch.alignment == 0
+    end = max(end, offset + one.sketch.size)
+    for byte in addresses(offset, one.sketch.size) {
+      expect Mode.all.all(mode => not one.sketch.is_live_in(mode) or owned.add((mode, byte)))
+    }
+  }
+
+  expect end == size
+}
