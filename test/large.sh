@@ -37,3 +37,24 @@ code=0
 "$PROGRAM" large.elf misses.note > out || code=$?
 test "$code" = 1
 grep 'Mode m7 needs the most memory' out
+
+# The same buffers, each in a section of its own, are linked with the script and checked.
+awk 'NR == FNR { is_buffer[$2] = 1; next }
+  $1 == ".globl" { print ".section .bss" ($2 in is_buffer ? "." $2 : "") }
+  { print }' buffers large.s > apart.s
+cc -c apart.s
+cat > apart.ld <<'END'
+MEMORY { RAM : ORIGIN = 0x20000000, LENGTH = 8M }
+SECTIONS {
+  INCLUDE overlay.ld
+  .bss : { *(.bss*) } > RAM
+}
+END
+"$PROGRAM" --script overlay.ld large.elf fits.note > out
+ld -e 0 -T apart.ld apart.o -o relinked.elf
+"$PROGRAM" --check relinked.elf fits.note
+
+# Planning again finds a block that's no larger.
+"$PROGRAM" --script again.ld relinked.elf unclaimed.note > again
+block_size() { sed -n 's/^RAM: a block of \([0-9,]*\) .*/\1/p' "$1" | tr -d ,; }
+test "$(block_size again)" -le "$(block_size out)"
