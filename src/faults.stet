@@ -13,8 +13,53 @@ pub type Fault =
   | clash(buffer: Text, earlier: Text, mode: Text)
   | on_reservation(symbol: Text, reservation: Text)
 
+// No buffer has a fault, and no undescribed symbol is on a reservation.
+pub spec fn is_safe(found: Survey) -> Bool {
+  are_buffers_safe(found, found.located.size)
+    and every reservation in found.note.reservations { found.has_only_buffers_in(reservation.span) }
+}
+
+spec fn are_buffers_safe(found: Survey, count: Int) -> Bool {
+  every i, one in found.located {
+    if i < count {
+      sits_well(one, found)
+        and every j in 0..i { are_apart(one, found.located[j], found.note.modes) }
+    }
+  }
+}
+
+spec fn sits_well(one: Located, found: Survey) -> Bool {
+  one.symbol is some(symbol)
+    and symbol.address % one.buffer.alignment == 0
+    and one.region.span.start <= symbol.address
+    and symbol.address + symbol.size <= one.region.span.end
+    and every address: i128 { not (has(one, address) and found.is_fixed(address)) }
+}
+
+spec fn are_apart(a: Located, b: Located, modes: [Text]) -> Bool {
+  (every address: i128 { not (has(a, address) and has(b, address)) }) or every mode in modes {
+    not (a.buffer.is_live_in(mode) and b.buffer.is_live_in(mode))
+  }
+}
+
+spec fn has(one: Located, address: i128) -> Bool {
+  one.symbol is some(symbol) and symbol.address <= address < symbol.address + symbol.size
+}
+
 // Matches the note to a firmware that has its new buffers by now.
 pub fn survey_as_built(firmware: Firmware, note: Note) -> Survey {
+  claim if succeeds {
+    result.firmware == firmware and result.note == note.as_built()
+  }
+
+  claim if succeeds {
+    every at, entry in note.entries {
+      result.located[at].symbol is some(symbol)
+        and symbol.name == entry.name
+        and if entry.source is :new(size) { symbol.size == size }
+    }
+  }
+
   found = Survey(firmware, note.as_built())
   for at, entry in note.entries {
     size = found.located[at].buffer.size
@@ -29,8 +74,12 @@ pub fn survey_as_built(firmware: Firmware, note: Note) -> Survey {
 
 // Lists the faults in the order that they're printed.
 pub fn all(found: Survey) -> List<Fault> {
+  claim result.is_empty() == is_safe(found)
+
   var faults = List<Fault>()
   for at, one in found.located {
+    invariant faults.is_empty() == are_buffers_safe(found, at)
+
     faults.append(faults_of(one, found))
     faults.append(found.located[..at].filter_map(earlier => clash(one, earlier, found.note.modes)))
   }
@@ -43,6 +92,8 @@ fn span_of(one: Located) -> Span {
 }
 
 fn faults_of(one: Located, found: Survey) -> List<Fault> {
+  claim result.is_empty() == sits_well(one, found)
+
   (buffer, span) = (one.buffer, span_of(one))
   var faults = List<Fault>()
   if span.start % buffer.alignment != 0 { faults.push(:misaligned(buffer.name, buffer.alignment)) }
@@ -52,6 +103,8 @@ fn faults_of(one: Located, found: Survey) -> List<Fault> {
 }
 
 fn clash(one: Located, earlier: Located, modes: [Text]) -> Fault? {
+  claim (result is none) == are_apart(one, earlier, modes)
+
   if not span_of(one).overlaps(span_of(earlier)) { return none }
   mode =
     try modes.first_where(mode => one.buffer.is_live_in(mode) and earlier.buffer.is_live_in(mode))
@@ -59,7 +112,27 @@ fn clash(one: Located, earlier: Located, modes: [Text]) -> Fault? {
 }
 
 fn trespassers(reservation: Reservation, found: Survey) -> List<Fault> {
+  claim result.is_empty() == found.has_only_buffers_in(reservation.span)
+
   found.undescribed_in(reservation.span)
     .sorted_by(symbol => (symbol.address, symbol.name[..]))
     .map(symbol => Fault.on_reservation(symbol.name, reservation.name))
+}
+
+// The harm that a firmware called safe must never do: in any mode, a byte that a live buffer uses
+// belongs to no reservation, no undescribed symbol and no other live buffer.
+pub proof fn a_byte_has_one_owner(found: Survey, mode: Text, address: i128, i: Size, j: Size) {
+  require is_safe(found), found.note.modes.has(mode)
+  require i < found.located.size, j < found.located.size
+  require found.located[i].buffer.is_live_in(mode), has(found.located[i], address)
+  claim every reservation in found.note.reservations { not reservation.span.has(address) }
+  claim every symbol in found.firmware.symbols {
+    if symbol.span().has(address) {
+      any one in found.located { one.symbol == symbol }
+    }
+  }
+
+  claim if found.located[j].buffer.is_live_in(mode) and has(found.located[j], address) { i == j }
+
+  prove not found.is_fixed(address)
 }

@@ -89,6 +89,8 @@ fn save_script(file: Path, text: Str, inputs: [Path]) {
 }
 
 fn run_check(found: Survey) -> u8 {
+  claim result == 3 or result == if faults.is_safe(found) { 0 } else { 1 }
+
   listed = faults.all(found)
   print_report(report.check_text(listed), listed.is_empty())
 }

@@ -204,8 +204,18 @@ pub fn Survey.undescribed_symbols(self) -> List<Symbol> {
   @firmware.symbols.filter(symbol => not described.has(symbol))
 }
 
+pub spec fn Survey.has_only_buffers_in(self, span: Span) -> Bool {
+  every symbol in @firmware.symbols {
+    if symbol.span().overlaps(span) {
+      any one in @located { one.symbol == symbol }
+    }
+  }
+}
+
 // Returns the undescribed symbols that have a byte in the span.
 pub fn Survey.undescribed_in(self, span: Span) -> List<Symbol> {
+  claim result.is_empty() == @has_only_buffers_in(span)
+
   @firmware.symbols.filter(symbol => {
     symbol.span().overlaps(span) and not @located.any(one => one.symbol == symbol)
   })
@@ -213,6 +223,11 @@ pub fn Survey.undescribed_in(self, span: Span) -> List<Symbol> {
 
 // Returns the span's lowest fixed byte.
 pub fn Survey.first_fixed_in(self, span: Span) -> i128? {
+  claim if result is some(first) { span.has(first) and @is_fixed(first) }
+  claim every address: i128 {
+    if span.has(address) and @is_fixed(address) { result is some(first) and first <= address }
+  }
+
   @fixed.filter(fixed => fixed.overlaps(span)).map(fixed => max(fixed.start, span.start)).min()
 }
 
