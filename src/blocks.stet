@@ -3,7 +3,7 @@ import ./elf { Firmware }
 import ./plan { Plan }
 import ./problem { Alignment, Buffer, Problem, Region }
 import ./search
-import ./spans { Span }
+import ./spans { Span, covers }
 import ./survey { Survey }
 
 // What a region's block would take. The problem's fixed bytes only count here, since they may move.
@@ -16,12 +16,57 @@ pub type Verdict = fits(List<Block>) | no_fit(List<Estimate>)
 
 pub fn Estimate.spare(self) -> i128 { @problem.region.span.size() - @problem.fixed_size() - @size }
 
+// The plan has the region's buffers, and lies in a block that's no larger than the room for it.
+spec fn is_sound(block: Block) -> Bool {
+  (estimate, inside) = (block.estimate, block.plan.problem)
+  inside.buffers == estimate.problem.buffers
+    and inside.region.span.start == 0
+    and inside.region.span.end == estimate.size
+    and is_largest(estimate.alignment, inside.buffers)
+    and estimate.size <= room_in(estimate.problem)
+}
+
+spec fn is_largest(alignment: Alignment, buffers: [Buffer]) -> Bool {
+  (any buffer in buffers { buffer.alignment == alignment })
+    and every buffer in buffers { buffer.alignment <= alignment }
+}
+
+spec fn room_in(problem: Problem) -> Int {
+  span = problem.region.span
+  span.end - span.start - spans.count_covered(problem.fixed, span.start, span.end)
+}
+
+// The problem has just its region's buffers, and of the fixed bytes it leaves out only unclaimed
+// ones.
+spec fn is_problem_of(found: Survey, problem: Problem) -> Bool {
+  found.note.regions.has(problem.region)
+    and (every one in found.located {
+      problem.buffers.has(one.buffer) == (one.region == problem.region)
+    })
+    and every address: i128 {
+      if problem.region.span.has(address) {
+        covers(problem.fixed, address)
+          == (found.is_fixed(address) and not is_old_hole(found, problem.region, address))
+      }
+    }
+}
+
+spec fn is_old_hole(found: Survey, region: Region, address: i128) -> Bool {
+  old_block(found.firmware, region) is some(block)
+    and block.has(address)
+    and found.is_fixed_unclaimed(region, address)
+}
+
 // These two symbols mark a region's block in the linked firmware.
 pub fn start_symbol(region: Region) -> Text { "__overlay_{region.name}_start" }
 pub fn end_symbol(region: Region) -> Text { "__overlay_{region.name}_end" }
 
 // Returns the unclaimed bytes in the block of an earlier link, which would otherwise be fixed.
 pub fn old_holes(found: Survey, region: Region) -> List<Span> {
+  claim every address: i128 {
+    covers(result, address) == is_old_hole(found, region, address)
+  }
+
   block = old_block(found.firmware, region) else return []
   spans.uncovered(block, spans.uncovered(block, found.fixed_unclaimed_in(region)))
 }
@@ -38,15 +83,60 @@ fn address_of(firmware: Firmware, name: Str) -> u64? {
 }
 
 pub fn gather(found: Survey) -> Verdict {
-  gather_regions(found.problems().map(problem => without_old_holes(problem, found)))
+  claim if result is :fits(blocks) {
+    (every block in blocks {
+      is_sound(block) and is_problem_of(found, block.estimate.problem)
+    })
+      and every one in found.located {
+        any block in blocks { block.estimate.problem.region == one.region }
+      }
+  }
+
+  claim if result is :no_fit(misses) {
+    misses.size > 0 and every miss in misses {
+      is_problem_of(found, miss.problem) and miss.size > room_in(miss.problem)
+    }
+  }
+
+  problems = found.problems().map(problem => without_old_holes(problem, found))
+  prove every p, problem in problems {
+    problem.region == found.note.regions[p] and is_problem_of(found, problem)
+  }
+
+  prove every one in found.located { found.note.regions.has(one.region) }
+  prove every one in found.located {
+    any problem in problems {
+      problem.region == one.region and problem.buffers.has(one.buffer)
+    }
+  }
+
+  gather_regions(problems)
 }
 
 fn without_old_holes(problem: Problem, found: Survey) -> Problem {
+  claim result.region == problem.region
+  claim if found.note.regions.has(problem.region) and found.is_problem_in(problem.region, problem) {
+    is_problem_of(found, result)
+  }
+
   free = problem.free_spans() + old_holes(found, problem.region)
   Problem { ..problem, fixed: spans.uncovered(problem.region.span, free) }
 }
 
 fn gather_regions(problems: [Problem]) -> Verdict {
+  claim if result is :fits(blocks) {
+    (every block in blocks { is_sound(block) and problems.has(block.estimate.problem) })
+      and every problem in problems {
+        problem.buffers.is_empty() or any block in blocks { block.estimate.problem == problem }
+      }
+  }
+
+  claim if result is :no_fit(misses) {
+    misses.size > 0 and every miss in misses {
+      problems.has(miss.problem) and miss.size > room_in(miss.problem)
+    }
+  }
+
   var blocks = List<Block>(), misses = List<Estimate>()
   for problem in problems {
     alignment = problem.buffers.map(buffer => buffer.alignment).max() else continue
@@ -84,4 +174,21 @@ fn checked(estimate: Estimate, offsets: [i128]) -> Block {
 pub fn bytes_saved(blocks: [Block]) -> i128 {
   unshared = blocks.sum(block => block.estimate.problem.buffers.sum(buffer => i128(buffer.size)))
   max(unshared - blocks.sum(block => block.estimate.size), 0)
+}
+
+// Wherever the linker starts a block, so long as that's aligned, each buffer in it is aligned.
+pub proof fn each_buffer_is_aligned(block: Block, start: u64, index: Size) {
+  require is_sound(block), start % block.estimate.alignment == 0, index < block.plan.starts.size
+  claim (start + block.plan.starts[index]) % block.plan.problem.buffers[index].alignment == 0
+}
+
+// In any mode, a live buffer's byte is inside the block, and belongs to no other live buffer.
+pub proof fn a_byte_has_one_owner(block: Block, mode: Text, offset: i128, i: Size, j: Size) {
+  spec buffers = block.estimate.problem.buffers
+
+  require is_sound(block), i < buffers.size, j < buffers.size
+  require buffers[i].is_live_in(mode), block.plan.puts(i, offset)
+
+  claim 0 <= offset < block.estimate.size
+  claim if buffers[j].is_live_in(mode) and block.plan.puts(j, offset) { i == j }
 }

@@ -66,6 +66,8 @@ fn run_plan(found: Survey) -> u8 {
 }
 
 fn run_script(found: Survey, file: Path, inputs: [Path]) -> u8 {
+  claim before io.save_or_print(_, _) { blocks.gather returned :fits(_) }
+
   verdict = blocks.gather(found)
   if verdict is :fits(planned) {
     save_script(file, script.text(planned, found.note.reservations), inputs) catch e {

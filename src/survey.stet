@@ -171,6 +171,10 @@ pub spec fn Survey.is_fixed(self, address: i128) -> Bool {
   is_fixed(@firmware, @note, symbols_of(@located), address)
 }
 
+pub spec fn Survey.is_fixed_unclaimed(self, region: Region, address: i128) -> Bool {
+  is_fixed_unclaimed(@firmware, @note, region, address)
+}
+
 // Returns what has to be planned in each region, in the note's order.
 pub fn Survey.problems(self) -> List<Problem> {
   claim result.size == @note.regions.size
@@ -233,6 +237,10 @@ pub fn Survey.first_fixed_in(self, span: Span) -> i128? {
 
 // Returns the runs of the region's unclaimed bytes, unless the note calls it free.
 pub fn Survey.fixed_unclaimed_in(self, region: Region) -> List<Span> {
+  claim every address: i128 {
+    covers(result, address) == @is_fixed_unclaimed(region, address)
+  }
+
   fixed_unclaimed_spans(@firmware, @note, region)
 }
 
