@@ -3,6 +3,7 @@
 ## Open questions
 - `--script` refuses an odd name for any region, even one that has no buffers and so isn't in the script. Should it only refuse those that it would write?
 - The ticket names three reasons for a link to fail. To keep rules 2 and 3, it also fails if a buffer would be outside the note's region or on a reservation. So a `reserve` line for a heap that follows .bss has to be moved before a block can grow into it. Is that wanted?
+- Rule 10 has two gaps that no included script can close. ld stops checking for overlaps once two sections start at the same address, so my own script could then pin a variable on a block, and still link. Nor can ld tell a buffer from two variables of its name, added since the plan, whose sizes add up to its own. `--check` reports the first and refuses the second. Is that enough?
 
 ## Rules that must always hold
 1. Two buffers that can be live together never share a byte.
@@ -29,6 +30,7 @@
 - If modes tie for the most memory, the one declared first is named.
 - A section or a symbol that's only partly inside the regions is refused. One that's wholly outside is ignored, with a warning if it's a writable section.
 - A section is in memory if it's marked as allocated or writable, has an address other than 0, or holds a symbol that has a size. That takes in a linker script's `(COPY)` stack or heap. One at address 0 with none of those signs looks like debugging data, and has to be reserved.
+- In a firmware that was linked with the script, `.overlay_block.REGION` doesn't count as a section unless it has contents or a variable, and `.overlay_buffer.NAME` has no initial contents. That holds with or without the options.
 - A described buffer has to have a size, and lie in a writable section. Without `in`, it has to lie wholly in one region. Functions and thread-local variables can't be described.
 - A described buffer with initial contents, or one that already shares bytes with a variable that can be live with it, is planned anyway, with a warning. `--script` refuses it, unless it only shares bytes with another described buffer.
 - Stripped files, unlinked object files and copies that keep the symbols but not the code, such as a .debug file, are refused.
@@ -37,7 +39,7 @@
 - A symbol with no size may be a mere label, or a variable written in assembly. Padding over its address is accepted with a warning, and a fixed span that holds nothing else is listed under its name, unless the span is unclaimed.
 - An alignment is a power of two, and has to be given. A number with a leading zero is refused, since a linker script would read it as octal.
 - An earlier link's block is what lies between the region's own two symbols, `__overlay_REGION_start` and `__overlay_REGION_end`. If one is missing or repeated, or they're out of order, there's no such block. Its holes aren't counted in `--script`'s warning of unclaimed bytes.
-- `--script` counts functions and symbols with no size as a buffer's namesakes, and the script's own symbols too.
+- `--script` counts functions and symbols with no size as a buffer's namesakes, and the script's own symbols too, but not thread-local variables.
 - `--script` writes FILE whole or not at all, before it prints. If it can't, or if FILE is one of the two inputs, it prints no report and exits with 3.
 - `--check` refuses what a plain run refuses. That includes a buffer with no `in` that lies in no one region, and a `padding` line that a variable has moved onto.
 - For `--check`, a symbol with no size overlaps nothing, and a buffer on a reservation is on fixed bytes.

@@ -8,6 +8,7 @@ ENTRY(reset)
 SECTIONS {
   .text : { *(.text*) } > FLASH
   .data : { *(.data*) } > RAM AT > FLASH
+  INCLUDE overlay.ld
   .bss (NOLOAD) : { *(.bss*) } > RAM
   .stack (NOLOAD) : { . += 2K; } > RAM
   /DISCARD/ : { *(.eh_frame) *(.note*) }

@@ -5,6 +5,7 @@ set -eu
 
 example=$(dirname "$0")/../example
 cc -g -c -fno-toplevel-reorder "$example/sensor.c" -o sensor.o
+: > overlay.ld
 ld -T "$example/sensor.ld" sensor.o -o whole.elf
 cat > note <<'END'
 region FLASH 0x08000000 64K

@@ -124,6 +124,12 @@ END
   if link '' 's/0x20000300/0x20000014/'; then fail "it linked with a variable on rx"; fi
   grep -q 'section .pinned .* overlaps' err || fail "$(cat err)"
 
+  # It takes sections that start together for an overlay, and leaves that fault to --check.
+  if link '' 's/0x20000300/0x20000008/'; then
+    if "$PROGRAM" --check firmware.elf note > out; then fail "a variable on head was safe"; fi
+    grep -qx 'Fault: head is on fixed bytes, from 0x20000008.' out || fail "$(cat out)"
+  fi
+
   # The linker knows nothing of reservations. These touch the block, and then overlap each end.
   { cat note; echo 'reserve a 0x1000003f 1'; echo 'reserve b 0x100000a4 1'; } > reserved
   "$PROGRAM" --script overlay.ld first.elf reserved > out
