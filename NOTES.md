@@ -2,8 +2,8 @@
 
 ## Open questions
 - `--script` refuses an odd name for any region, even one that has no buffers and so isn't in the script. Should it only refuse those that it would write?
-- The ticket names three reasons for a link to fail. To keep rules 2 and 3, it also fails if a buffer would be outside the note's region or on a reservation. So a `reserve` line for a heap that follows .bss has to be moved before a block can grow into it. Is that wanted?
-- Rule 10 has two gaps that no included script can close. ld stops checking for overlaps once two sections start at the same address, so my own script could then pin a variable on a block, and still link. Nor can ld tell a buffer from two variables of its name, added since the plan, whose sizes add up to its own. `--check` reports the first and refuses the second. Is that enough?
+- The ticket names three reasons for a link to fail. To keep rules 2, 3 and 10, it also fails if a buffer would be outside the note's region or on a reservation, or if .bss would be on a block, which it can only tell if my script has a section of that name. So a `reserve` line for a heap that follows .bss has to be moved before a block can grow into it. Is that wanted?
+- Rule 10 has two gaps that no included script can close. ld stops checking for overlaps once two sections start at the same address, so my own script could then pin a section other than .bss on a block, and still link. Nor can ld tell a buffer from two variables of its name, added since the plan, whose sizes add up to its own. `--check` reports the first and refuses the second. Is that enough?
 
 ## Rules that must always hold
 1. Two buffers that can be live together never share a byte.

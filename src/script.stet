@@ -105,9 +105,21 @@ fn block_text(block: Block, reservations: [Reservation]) -> Text {
     lines.add(buffer_text(buffer, block.plan.starts[index], region, reserved))
   }
 
+  lines.add(bss_assertion(region))
   was_here = lies_in(saved_dot, saved_dot, region.span)
   lines + "\n. = {was_here} ? MAX({saved_dot}, ABSOLUTE({end})) : {saved_dot};\n"
 }
+
+// A .bss that's told to start where .data ends can start together with the block, which ld allows.
+fn bss_assertion(region: Region) -> Text {
+  (first, size) = ("ABSOLUTE(ADDR(.bss))", "SIZEOF(.bss)")
+  is_below = "{first} + {size} <= ABSOLUTE({start_symbol(region)})"
+  is_above = "{first} >= ABSOLUTE({end_symbol(region)})"
+  fault = ".bss is on {region.name}'s block. Let the linker pick its address"
+  "\n" + assertion("{size} == 0 || {is_below} || {is_above}", fault)
+}
+
+fn assertion(rule: Str, fault: Str) -> Text { "ASSERT({rule},\n  \"overlay: {fault}.\")\n" }
 
 fn buffer_text(buffer: Buffer, offset: u64, region: Region, reserved: [Span]) -> Text {
   (name, section) = (buffer.name, "{buffer_prefix}{buffer.name}")
@@ -141,7 +153,7 @@ fn buffer_text(buffer: Buffer, offset: u64, region: Region, reserved: [Span]) ->
     rules.push((is_clear, "is on the reservation at {span.range_text()}"))
   }
 
-  asserts = rules.map(((rule, fault)) => "ASSERT({rule},\n  \"overlay: {name} {fault}.\")\n")
+  asserts = rules.map(((rule, fault)) => assertion(rule, "{name} {fault}"))
   "\n{section} {address} (INFO) : \{ {kept} }\n" + asserts.join("")
 }
 

@@ -124,7 +124,20 @@ END
   if link '' 's/0x20000300/0x20000014/'; then fail "it linked with a variable on rx"; fi
   grep -q 'section .pinned .* overlaps' err || fail "$(cat err)"
 
-  # It takes sections that start together for an overlay, and leaves that fault to --check.
+  # It takes sections that start together for an overlay, so the script itself keeps .bss off.
+  expect_no_link ".bss is on RAM's block" '' 's/\.bss \. /.bss ALIGN(ADDR(.data) + SIZEOF(.data), 8) /'
+
+  # Once any two start together, it misses every overlap. These touch the block, and then overlap
+  # each end. .bss has the 3 bytes of ticks.
+  overlay='s/^  \.pinned.*/& .twin 0x20000300 (NOLOAD) : { . += 4; }/'
+  for address in 0x20000005 0x20000018; do
+    link '' "$overlay; s/\.bss \. /.bss $address /" || fail "$(cat err)"
+  done
+  for address in 0x20000006 0x20000017; do
+    expect_no_link ".bss is on RAM's block" '' "$overlay; s/\.bss \. /.bss $address /"
+  done
+
+  # The script can't name any other section, and leaves that fault to --check.
   if link '' 's/0x20000300/0x20000008/'; then
     if "$PROGRAM" --check firmware.elf note > out; then fail "a variable on head was safe"; fi
     grep -qx 'Fault: head is on fixed bytes, from 0x20000008.' out || fail "$(cat out)"
