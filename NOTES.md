@@ -1,22 +1,23 @@
 # Notes
 
 ## Open questions
-- `--script` refuses an odd name for any region, even one that has no buffers and so isn't in the script. Should it only refuse those that it would write?
-- The ticket names three reasons for a link to fail. To keep rules 2, 3 and 10, it also fails if a buffer would be outside the note's region or on a reservation, or if .bss would be on a block, which it can only tell if my script has a section of that name. So a `reserve` line for a heap that follows .bss has to be moved before a block can grow into it. Is that wanted?
-- Rule 10 has two gaps that no included script can close. ld stops checking for overlaps once two sections start at the same address, so my own script could then pin a section other than .bss on a block, and still link. Nor can ld tell a buffer from two variables of its name, added since the plan, whose sizes add up to its own. `--check` reports the first and refuses the second. Is that enough?
+- With `--only`, a buffer that lies in the region but goes in another stays where it is, so rule 1 keeps the plan off it. Its bytes count as fixed in every mode, so the region can miss where a plain run fits. Should a buffer that's never live with it be allowed to share them?
 
 ## Rules that must always hold
 1. Two buffers that can be live together never share a byte.
 2. Whatever I haven't described is live always: it stays where it is, and no buffer lands on it. With `--script`, the linker may move undescribed variables.
-3. Every buffer gets an address that is aligned as I asked, and lies wholly inside its region.
-4. If there's no fit, I get no addresses to use. I'm told how far over the best plan is, and which mode needs the most memory. The file of `--script` isn't touched.
+3. Every buffer gets an address that is aligned as I asked, and lies wholly inside its region. With `--only`, that's every buffer that goes in that region.
+4. If there's no fit, I get no addresses to use. I'm told how far over the best plan is, and which mode needs the most memory. With `--only`, just that region has to fit. The file of `--script` isn't touched.
 5. The bytes that it says I save are really saved.
 6. A damaged ELF file, or a note that doesn't match it, is refused and never guessed at. But an ELF file has no checksum, so damage that leaves a well-formed file, such as a changed size, is read as it stands.
 7. No buffer lands on a byte unless a described buffer had it, or my note calls it padding or free. With `--script` the linker picks the bytes, and a block is never larger than those bytes and the holes of an earlier block together.
 8. A `free` line never frees a byte that's in a section, a variable, a load image or a reservation.
 9. A 32-bit firmware never gets a buffer with a byte above 0xffffffff.
-10. In a firmware that links with the script, every buffer is aligned, and shares no byte with an undescribed variable or a buffer that can be live with it.
+10. In a firmware that links with the script, every buffer is aligned, and shares no byte with an undescribed variable or a buffer that can be live with it. That has just two limits, which are left to `--check`:
+    - Once two sections start at the same address, ld can miss a section other than .bss that my own script pins on a block.
+    - ld can't tell a buffer from two variables of its name, added since the plan, whose sizes add up to its own.
 11. `--check` exits with 0 exactly when none of its faults exists.
+12. With `--only`, no address is proposed for a buffer that goes in another region. It stays where it is, and no buffer lands on it.
 
 ## Other rules
 - The firmware is in one mode at a time. A buffer whose contents outlast a change of mode has to list both modes, and two jobs that can run side by side need a mode of their own.
@@ -24,7 +25,9 @@
 - .tbss takes memory, even under another section. A buffer that the linker put there has to move, so a full firmware that works can be told that no plan can fit.
 - Of two variables with one name and address, one has to be renamed before either can be described.
 - Without `--script`, "over" is how much longer the region's largest free span would have to be, even if a smaller span would need less. It can exceed a mode's shortfall, since a buffer can't be split around fixed bytes.
-- If any region has no fit, only such regions are reported.
+- If any region that's planned has no fit, only such regions are reported.
+- With `--only`, a buffer that's waiting to leave the region is listed among the fixed spans by its name, and stays fixed even under a `padding` line. The warnings still treat it as a described buffer.
+- If `--only` is given twice, the last one counts.
 - Without `--script`, the saving isn't always the largest possible, even for two buffers. Each buffer gets the lowest address that suits it in the first free span with room, and of the orders tried, one that occupies the fewest bytes is kept. The search doesn't try to leave buffers where they were.
 - The bytes saved are the buffers' sizes less the bytes that they occupy, even if the firmware already shares some. With `--script`, the holes in a block count as occupied, and a loss in one region is set against a gain in another.
 - If modes tie for the most memory, the one declared first is named.
@@ -39,6 +42,8 @@
 - A symbol with no size may be a mere label, or a variable written in assembly. Padding over its address is accepted with a warning, and a fixed span that holds nothing else is listed under its name, unless the span is unclaimed.
 - An alignment is a power of two, and has to be given. A number with a leading zero is refused, since a linker script would read it as octal.
 - An earlier link's block is what lies between the region's own two symbols, `__overlay_REGION_start` and `__overlay_REGION_end`. If one is missing or repeated, or they're out of order, there's no such block. Its holes aren't counted in `--script`'s warning of unclaimed bytes.
+- `--script` refuses an odd name for any region, even one that has no buffers.
+- The link has to fail if a buffer would be outside the note's region or on a reservation, or if .bss would be on a block. So a `reserve` line for a heap that follows .bss has to be moved before a block can grow into it.
 - `--script` counts functions and symbols with no size as a buffer's namesakes, and the script's own symbols too, but not thread-local variables.
 - `--script` writes FILE whole or not at all, before it prints. If it can't, or if FILE is one of the two inputs, it prints no report and exits with 3.
 - `--check` refuses what a plain run refuses. That includes a buffer with no `in` that lies in no one region, and a `padding` line that a variable has moved onto.
