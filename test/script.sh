@@ -143,6 +143,14 @@ END
     grep -qx 'Fault: head is on fixed bytes, from 0x20000008.' out || fail "$(cat out)"
   fi
 
+  # Nor can it tell spectrum from two variables of that name, which together have its size.
+  echo 'static char spectrum[48] __attribute__((aligned(4))); char *other() { return spectrum; }' > other.c
+  cc $target -fno-pie -fdata-sections -c other.c
+  link 's/spectrum\[100\]/spectrum[52]/' '1i INPUT(other.o) EXTERN(other)' || fail "$(cat err)"
+  code=0
+  "$PROGRAM" --check firmware.elf note > out 2> err || code=$?
+  test $code = 2 && grep -q 'spectrum names several symbols' err || fail "two spectrums: $(cat out err)"
+
   # The linker knows nothing of reservations. These touch the block, and then overlap each end.
   { cat note; echo 'reserve a 0x1000003f 1'; echo 'reserve b 0x100000a4 1'; } > reserved
   "$PROGRAM" --script overlay.ld first.elf reserved > out
