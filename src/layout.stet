@@ -1,9 +1,10 @@
 // Plans a whole firmware. The proofs here join those about one region into the rules of NOTES.md.
 import ./plan { Plan }
+import ./problem { Region }
 import ./search { Verdict }
 import ./survey { Located, Survey }
 
-pub fn plan_firmware(found: Survey) -> Verdict {
+pub fn plan_firmware(found: Survey, only: Region?) -> Verdict {
   claim if result is :fits(plans) { are_plans_for(found, plans) }
   claim if result is :no_fit(misses) {
     every miss in misses {
@@ -12,7 +13,7 @@ pub fn plan_firmware(found: Survey) -> Verdict {
     }
   }
 
-  search.plan_regions(found.problems())
+  search.plan_regions(found.problems(only))
 }
 
 spec fn are_plans_for(found: Survey, plans: [Plan]) -> Bool {

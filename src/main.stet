@@ -1,4 +1,4 @@
-// overlay [--script FILE | --check] ELF NOTE
+// overlay [--only REGION | --script FILE | --check] ELF NOTE
 //
 // Exits with 0 if everything fits or is safe, 1 if not, 2 for bad input and 3 if output was lost.
 import cli
@@ -9,6 +9,7 @@ import ./elf { Elf, Firmware }
 import ./faults
 import ./layout
 import ./note { Mistake, Note }
+import ./problem { Region }
 import ./report
 import ./script
 import ./survey { Survey }
@@ -17,11 +18,17 @@ import ./survey { Survey }
 data Options {
   elf: cli.File,      // the linked firmware, with its symbols
   note: cli.File,     // the memory regions, and each buffer's modes and alignment
+  only: Text?,        // plan just the buffers that go in REGION
   script: cli.File?,  // gather the buffers into blocks, and write their linker script to FILE
   check: Bool,        // judge the addresses as they are
-} where script is none or not check, "--script and --check can't be combined"
+}
+  where only is none or (script is none and not check),
+    "--only can't be combined with --script or --check",
+    script is none or not check, "--script and --check can't be combined"
 
-Options is cli.Cli { elf as "ELF", note as "NOTE", script as "--script FILE" }
+Options is cli.Cli {
+  elf as "ELF", note as "NOTE", only as "--only REGION", script as "--script FILE"
+}
 
 type BadInput { message: Text }
 type NotSaved { message: Text }
@@ -48,6 +55,12 @@ fn survey_for(options: Options, firmware: Firmware, wanted: Note) -> Survey {
   found
 }
 
+fn chosen_region(options: Options, wanted: Note) -> Region? {
+  name = try options.only
+  wanted.regions.first_where(region => region.name == name)
+    else fail BadInput { message: "{options.note} has no region named {name}" }
+}
+
 fn report_error(exit_code: u8, message: Str) -> u8 {
   io.report(exit_code, "overlay: {system.unquoted_line(message)}")
 }
@@ -60,9 +73,9 @@ fn print_report(text: Str, is_good: Bool) -> u8 {
   if is_good { 0 } else { 1 }
 }
 
-fn run_plan(found: Survey) -> u8 {
-  verdict = layout.plan_firmware(found)
-  print_report(report.text(found, verdict), verdict is :fits(_))
+fn run_plan(found: Survey, only: Region?) -> u8 {
+  verdict = layout.plan_firmware(found, only)
+  print_report(report.text(found, only, verdict), verdict is :fits(_))
 }
 
 fn run_script(found: Survey, file: Path, inputs: [Path]) -> u8 {
@@ -104,5 +117,7 @@ fn main() -> u8 {
     return run_script(found, file.path(), [options.elf.path(), options.note.path()])
   }
 
-  if options.check { run_check(found) } else { run_plan(found) }
+  if options.check { return run_check(found) }
+  only = chosen_region(options, found.note) catch e { return report_error(2, e.message) }
+  run_plan(found, only)
 }

@@ -5,7 +5,7 @@ import ./blocks { Estimate }
 import ./faults { Fault }
 import ./figures { bytes, count }
 import ./plan { Plan }
-import ./problem { Liveness, Problem }
+import ./problem { Liveness, Problem, Region }
 import ./search { Verdict }
 import ./spans { Span, address_text }
 import ./survey { Survey }
@@ -14,14 +14,15 @@ import ./warnings
 // A longer list of names would bury the table.
 const max_names = 3
 
-pub fn text(found: Survey, verdict: Verdict) -> Text {
+pub fn text(found: Survey, only: Region?, verdict: Verdict) -> Text {
   (sections, saving): (List<Text>, i128?) = match verdict {
     :fits(plans) =>
-      (plans.map(plan => plan_section(found, plan)), plans.sum(plan => plan.bytes_saved()))
-    :no_fit(misses) => (misses.map(miss => miss_section(found, miss.problem, miss.over)), none)
+      (plans.map(plan => plan_section(found, only, plan)), plans.sum(plan => plan.bytes_saved()))
+    :no_fit(misses) =>
+      (misses.map(miss => miss_section(found, only, miss.problem, miss.over)), none)
   }
 
-  concluded(sections, warnings.all(found), saving)
+  concluded(sections, warnings.all(found, only), saving)
 }
 
 pub fn blocks_text(found: Survey, verdict: blocks.Verdict) -> Text {
@@ -31,8 +32,8 @@ pub fn blocks_text(found: Survey, verdict: blocks.Verdict) -> Text {
     :no_fit(misses) => (misses.map(miss => block_line(miss)), none)
   }
 
-  cautions =
-    warnings.all(found, found.note.regions.flat_map(region => blocks.old_holes(found, region)))
+  freed = found.note.regions.flat_map(region => blocks.old_holes(found, region))
+  cautions = warnings.all(found, freed: freed)
   concluded(if lines.is_empty() { [] } else { [lines.join("")] }, cautions, saving)
 }
 
@@ -83,7 +84,7 @@ fn fault_text(fault: Fault) -> Text {
   }
 }
 
-fn plan_section(found: Survey, plan: Plan) -> Text {
+fn plan_section(found: Survey, only: Region?, plan: Plan) -> Text {
   if plan.problem.buffers.is_empty() {
     return heading(plan.problem) + "  It has no buffers to place.\n"
   }
@@ -94,11 +95,11 @@ fn plan_section(found: Survey, plan: Plan) -> Text {
   }
 
   summary = "Sharing saves {bytes(plan.bytes_saved())}. {room}\n"
-  tables = [buffer_table(plan), fixed_table(found, plan.problem), mode_table(plan.problem)]
+  tables = [buffer_table(plan), fixed_table(found, only, plan.problem), mode_table(plan.problem)]
   heading(plan.problem) + indented(tables + [summary])
 }
 
-fn miss_section(found: Survey, problem: Problem, over: i128) -> Text {
+fn miss_section(found: Survey, only: Region?, problem: Problem, over: i128) -> Text {
   mode = problem.busiest_mode()
   excess = -spare_in(problem, mode)
   outlook = if excess > 0 {
@@ -115,7 +116,7 @@ fn miss_section(found: Survey, problem: Problem, over: i128) -> Text {
     {outlook}
     """
 
-  heading(problem) + indented([fixed_table(found, problem), mode_table(problem), summary])
+  heading(problem) + indented([fixed_table(found, only, problem), mode_table(problem), summary])
 }
 
 fn heading(problem: Problem) -> Text {
@@ -150,9 +151,9 @@ fn buffer_table(plan: Plan) -> Text {
 
 // Shows what the buffers had to fit around, with the largest occupants of each span first, since
 // those are the most worth describing. It's empty if nothing is fixed.
-fn fixed_table(found: Survey, problem: Problem) -> Text {
+fn fixed_table(found: Survey, only: Region?, problem: Problem) -> Text {
   reserved = found.note.reservations.map(one => Named { name: one.name, span: one.span })
-  symbols = found.undescribed_symbols().map(one => Named { name: one.name, span: one.span() })
+  symbols = found.unmoved_symbols(only).map(one => Named { name: one.name, span: one.span() })
   sections = found.firmware.sections.map(one => Named { name: one.name, span: one.span() })
   labels =
     found.firmware.labels().map(one => Named { name: one.name, span: Span.at(one.address, 1) })

@@ -175,12 +175,23 @@ pub spec fn Survey.is_fixed_unclaimed(self, region: Region, address: i128) -> Bo
   is_fixed_unclaimed(@firmware, @note, region, address)
 }
 
-// Returns what has to be planned in each region, in the note's order.
-pub fn Survey.problems(self) -> List<Problem> {
+// Returns the one region that --only names, or else all of them, in the note's order.
+pub fn Survey.planned_regions(self, only: Region?) -> List<Region> {
+  if only is some(region) { [region] } else { @note.regions }
+}
+
+// Returns the symbols of the buffers that --only leaves where they are.
+fn Survey.waiting_symbols(self, only: Region?) -> List<Symbol> {
+  region = only else return []
+  symbols_of(@located.filter(one => one.region != region))
+}
+
+// Returns what has to be planned in each of the planned regions.
+pub fn Survey.problems(self, only: Region? = none) -> List<Problem> {
   claim result.size == @note.regions.size
   claim every i, problem in result { @is_problem_in(@note.regions[i], problem) }
 
-  @note.regions.map(region => @problem_in(region))
+  @planned_regions(only).map(region => @problem_in(region, only))
 }
 
 pub spec fn Survey.is_problem_in(self, region: Region, problem: Problem) -> Bool {
@@ -196,17 +207,21 @@ pub spec fn Survey.is_problem_in(self, region: Region, problem: Problem) -> Bool
     and every address: i128 { covers(problem.fixed, address) == @is_fixed(address) }
 }
 
-fn Survey.problem_in(self, region: Region) -> Problem {
+fn Survey.problem_in(self, region: Region, only: Region? = none) -> Problem {
   claim @is_problem_in(region, result)
 
   buffers = @located.filter(one => one.region == region).map(one => one.buffer)
-  Problem { region, modes: @note.modes, fixed: @fixed, buffers }
+  fixed = @fixed + @waiting_symbols(only).map(symbol => symbol.span())
+  Problem { region, modes: @note.modes, fixed, buffers }
 }
 
-pub fn Survey.undescribed_symbols(self) -> List<Symbol> {
-  described = Set.of(symbols_of(@located))
-  @firmware.symbols.filter(symbol => not described.has(symbol))
+// Returns the symbols that no plan moves: the undescribed ones, and any that wait for --only.
+pub fn Survey.unmoved_symbols(self, only: Region?) -> List<Symbol> {
+  moved = Set.of(symbols_of(@located)).difference(Set.of(@waiting_symbols(only)))
+  @firmware.symbols.filter(symbol => not moved.has(symbol))
 }
+
+pub fn Survey.undescribed_symbols(self) -> List<Symbol> { @unmoved_symbols(none) }
 
 pub spec fn Survey.has_only_buffers_in(self, span: Span) -> Bool {
   every symbol in @firmware.symbols {

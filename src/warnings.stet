@@ -5,8 +5,9 @@ import ./problem { Region }
 import ./spans { Span }
 import ./survey { Located, Survey }
 
-// `freed` has any unclaimed bytes that count as free without a `free` line.
-pub fn all(found: Survey, freed: [Span] = []) -> List<Text> {
+// `only` limits just the warnings of unclaimed bytes. `freed` has any unclaimed bytes that count as
+// free without a `free` line.
+pub fn all(found: Survey, only: Region? = none, freed: [Span] = []) -> List<Text> {
   undescribed = found.undescribed_symbols()
   var warnings = found.firmware.sections.filter_map(section => outside_regions(section, found))
   for index, one in found.located {
@@ -21,7 +22,7 @@ pub fn all(found: Survey, freed: [Span] = []) -> List<Text> {
 
   warnings
     + labels_in_padding(found)
-    + found.note.regions.filter_map(region => unclaimed_bytes(region, found, freed))
+    + found.planned_regions(only).filter_map(region => unclaimed_bytes(region, found, freed))
 }
 
 fn unclaimed_bytes(region: Region, found: Survey, freed: [Span]) -> Text? {
