@@ -123,6 +123,19 @@ fn Board.add(edit self, home: Size, name: Str, role: Role, sketch: Sketch, start
   }
 }
 
+// What --only sees: one region, less the bytes of the buffers that go in the others.
+pub fn Board.only(self, at: Size) -> Board {
+  var ram = @rams[at]
+  for other in @rams.filter(one => one.name != ram.name) {
+    for one in other.wanted {
+      was = one.was else continue
+      ram.free.retain(byte => not addresses(was, one.sketch.size).has(byte))
+    }
+  }
+
+  Board { ..self, rams: [ram] }
+}
+
 pub fn addresses(start: u64, size: u64) -> List<u64> {
   List.filled_by(Int(size), offset => start + u64(offset))
 }

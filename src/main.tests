@@ -580,8 +580,28 @@ test "so does the report on three crowded regions, byte by byte" {
   check_report(Board(crowded_banks(each(0..150), each(true, false))))
 }
 
-fn check_report(board: Board) {
-  code = run_on(elf_file(board.firmware), board.note)
+test "so does the report of --only, which names no other region" (banks: Banks) {
+  check_each_region(Board(banks))
+}
+
+test "so does that of each of three crowded regions" {
+  check_each_region(Board(crowded_banks(each(0..100), each(true, false))))
+}
+
+fn check_each_region(board: Board) {
+  for at, ram in board.rams {
+    Stdout.out = ""
+    check_report(board.only(at), "--only {ram.name}")
+    printed = Stdout.out.utf8_lossy()
+    for other in board.rams.filter(one => one.name != ram.name) {
+      expect not printed.contains(other.name)
+      expect other.wanted.all(one => not printed.contains("\n  {one.name} "))
+    }
+  }
+}
+
+fn check_report(board: Board, options: Str = "") {
+  code = run_on(elf_file(board.firmware), board.note, options)
   expect code is 0 | 1
   var saved = 0
   for ram in board.rams {
