@@ -115,7 +115,8 @@ pub fn gather(found: Survey) -> Verdict {
 
 fn without_old_holes(problem: Problem, found: Survey) -> Problem {
   claim result.region == problem.region
-  claim if found.note.regions.has(problem.region) and found.is_problem_in(problem.region, problem) {
+  claim if found.note.regions.has(problem.region)
+      and found.is_problem_in(problem.region, problem, none) {
     is_problem_of(found, result)
   }
 

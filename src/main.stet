@@ -56,6 +56,11 @@ fn survey_for(options: Options, firmware: Firmware, wanted: Note) -> Survey {
 }
 
 fn chosen_region(options: Options, wanted: Note) -> Region? {
+  claim fails
+    == (options.only is some(name) and every region in wanted.regions { region.name != name })
+  claim if succeeds { result?.name == options.only }
+  claim if succeeds and result is some(region) { wanted.regions.has(region) }
+
   name = try options.only
   wanted.regions.first_where(region => region.name == name)
     else fail BadInput { message: "{options.note} has no region named {name}" }
@@ -74,6 +79,8 @@ fn print_report(text: Str, is_good: Bool) -> u8 {
 }
 
 fn run_plan(found: Survey, only: Region?) -> u8 {
+  proved require if only is some(region) { found.note.regions.has(region) }
+
   verdict = layout.plan_firmware(found, only)
   print_report(report.text(found, only, verdict), verdict is :fits(_))
 }

@@ -180,6 +180,13 @@ pub fn Survey.planned_regions(self, only: Region?) -> List<Region> {
   if only is some(region) { [region] } else { @note.regions }
 }
 
+// Whether the byte belongs to a buffer that --only leaves where it is.
+pub spec fn Survey.is_waiting(self, only: Region?, address: i128) -> Bool {
+  only is some(region) and any one in @located {
+    one.region != region and one.symbol is some(symbol) and symbol.span().has(address)
+  }
+}
+
 // Returns the symbols of the buffers that --only leaves where they are.
 fn Survey.waiting_symbols(self, only: Region?) -> List<Symbol> {
   region = only else return []
@@ -188,13 +195,13 @@ fn Survey.waiting_symbols(self, only: Region?) -> List<Symbol> {
 
 // Returns what has to be planned in each of the planned regions.
 pub fn Survey.problems(self, only: Region? = none) -> List<Problem> {
-  claim result.size == @note.regions.size
-  claim every i, problem in result { @is_problem_in(@note.regions[i], problem) }
+  claim result.size == @planned_regions(only).size
+  claim every i, problem in result { @is_problem_in(@planned_regions(only)[i], problem, only) }
 
   @planned_regions(only).map(region => @problem_in(region, only))
 }
 
-pub spec fn Survey.is_problem_in(self, region: Region, problem: Problem) -> Bool {
+pub spec fn Survey.is_problem_in(self, region: Region, problem: Problem, only: Region?) -> Bool {
   problem.region == region
     and problem.modes == @note.modes
     and (every one in @located { problem.buffers.has(one.buffer) == (one.region == region) })
@@ -204,15 +211,22 @@ pub spec fn Survey.is_problem_in(self, region: Region, problem: Problem) -> Bool
     and (every i, buffer in problem.buffers {
       every j in 0..i { problem.buffers[j] != buffer }
     })
-    and every address: i128 { covers(problem.fixed, address) == @is_fixed(address) }
+    and every address: i128 {
+      covers(problem.fixed, address) == (@is_fixed(address) or @is_waiting(only, address))
+    }
 }
 
 fn Survey.problem_in(self, region: Region, only: Region? = none) -> Problem {
-  claim @is_problem_in(region, result)
+  claim @is_problem_in(region, result, only)
 
   buffers = @located.filter(one => one.region == region).map(one => one.buffer)
-  fixed = @fixed + @waiting_symbols(only).map(symbol => symbol.span())
-  Problem { region, modes: @note.modes, fixed, buffers }
+  Problem { region, modes: @note.modes, fixed: @fixed + @waiting_spans(only), buffers }
+}
+
+fn Survey.waiting_spans(self, only: Region?) -> List<Span> {
+  claim every address: i128 { covers(result, address) == @is_waiting(only, address) }
+
+  @waiting_symbols(only).map(symbol => symbol.span())
 }
 
 // Returns the symbols that no plan moves: the undescribed ones, and any that wait for --only.
