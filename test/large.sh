@@ -38,6 +38,19 @@ code=0
 test "$code" = 1
 grep 'Mode m7 needs the most memory' out
 
+# With --only, the 1,000 buffers that are bound for a region that's too small stay where they are.
+{
+  echo 'region RAM 0x20000000 8M'; echo 'free RAM'; echo 'region CCM 0x10000000 64K'; cat modes
+  awk '{ print $0 (NR % 3 ? "" : " in CCM") }' buffers
+} > split.note
+"$PROGRAM" --only RAM large.elf split.note > out
+test "$(grep -c '^  v[0-9]' out)" = 2000
+
+code=0
+"$PROGRAM" --only CCM large.elf split.note > out || code=$?
+test "$code" = 1
+grep 'more than CCM has' out
+
 # The same buffers, each in a section of its own, are linked with the script and checked.
 awk 'NR == FNR { is_buffer[$2] = 1; next }
   $1 == ".globl" { print ".section .bss" ($2 in is_buffer ? "." $2 : "") }
