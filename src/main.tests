@@ -29,6 +29,7 @@ const vendor_buffers = """
   """
 
 const vendor_note = "region RAM 0x20000000 4096\n" + vendor_buffers
+const small_ram = "region RAM 0x20000000 1024\nfree RAM\nmodes a b\n"
 
 fn run_on(file: [u8], text: [u8], options: Str = "") -> u8 {
   Fs.files["radio.elf"] = copy file
@@ -887,6 +888,39 @@ test "--script refuses a buffer with initial contents" {
   expect Log.lines
     == ["overlay: radio.note:3: sine_table has initial contents in .data, which a block would lose"]
   expect Stdout.out == ""
+}
+
+test "--script refuses a function's numbered static, which the other runs accept" {
+  symbols = [symbol("buf.12", 0x2000_0000, 64, 1), symbol("tx", 0x2000_0040, 32, 1)]
+  firmware = in_bss([(0x2000_0000, 96)], symbols)
+  lines = small_ram + "buffer tx align 32 live b\nbuffer buf.12 align 32 live a"
+  expect run_script_on(firmware, lines) == 2
+  expect Log.lines
+    == ["overlay: radio.note:5: the compiler may renumber buf.12, so move it out of its function"]
+  expect Stdout.out == ""
+  expect run_on(elf_file(firmware), lines, each("", "--only RAM", "--check")) == 0
+}
+
+test "--script accepts other dots and digits, and a numbered static that isn't described" {
+  symbols = [
+    symbol("receive.buf", 0x2000_0000, 48, 1),
+    symbol("count.0", 0x2000_0060, 4, 1),
+    symbol("tx2", 0x2000_0030, 32, 1),
+    symbol("log.2nd", 0x2000_0050, 16, 1),
+  ]
+  lines = """
+    buffer receive.buf align 4 live a
+    buffer tx2 align 4 live b
+    buffer log.2nd align 4 live b
+    """
+
+  expect run_script_on(in_bss([(0x2000_0000, 100)], symbols), small_ram + lines) == 0
+  expect Stdout.out == """
+    RAM: a block of 48 bytes, aligned to 4, leaves 972 bytes spare.
+
+    Everything fits. Sharing saves 48 bytes.
+
+    """
 }
 
 const replanned_note = """
