@@ -45,6 +45,33 @@ test "a name may have only letters, digits, _, . and $, even that of a region wi
   expect is_good or message is some(text) and text.contains(" a{char} can only have ")
 }
 
+test "a buffer is refused exactly if a compiler could have numbered its name" {
+  var name = ""
+  for _ in 0..each(1..=4) { name.add(each("a", ".", "0", "9")) }
+  stem = name.trim_end_chars(digits)
+  is_numbered = stem != name and stem.ends_with(".")
+  message = if each(true, false) {
+    refusal([], "new {name} size 4 align 4")
+  } else {
+    refusal([symbol(name, 0x2f00, 4, 3)], "buffer {name} align 4")
+  }
+
+  expect message == if is_numbered { renumbering(name) } else { none }
+  expect refusal([symbol(name, 0x2f00, 4, 3)], "region {name} 0 4") is none
+}
+
+const digits = ascii_set("0123456789")
+
+fn renumbering(name: Str) -> Text? {
+  "the compiler may renumber {name}, so move it out of its function"
+}
+
+test "a numbered static gets that advice even if it has a namesake, or a long number" {
+  name = each("buf.0", "buf.123456789012345678901234567890")
+  twins = [symbol(name, 0x2f00, 4, 3), symbol(name, 0x2f04, 4, 3)]
+  expect refusal(twins, "buffer {name}@0x2f00 align 4") == renumbering(name)
+}
+
 test "only a block's section that holds nothing is left out of a relinked firmware" {
   block = Section { ..section(4, ".overlay_block.RAM", 0x3000, 8), has_contents: each(true, false) }
   inside = symbol("inside", 0x3000, each(0, 1), 4)
