@@ -42,6 +42,7 @@
 - A symbol with no size may be a mere label, or a variable written in assembly. Padding over its address is accepted with a warning, and a fixed span that holds nothing else is listed under its name, unless the span is unclaimed.
 - An alignment is a power of two, and has to be given. A number with a leading zero is refused, since a linker script would read it as octal.
 - An earlier link's block is what lies between the region's own two symbols, `__overlay_REGION_start` and `__overlay_REGION_end`. If one is missing or repeated, or they're out of order, there's no such block. Its holes aren't counted in `--script`'s warning of unclaimed bytes.
+- For `--script`, a numbered name like `buf.0` has at least one digit after its last dot, so `buf.` is accepted.
 - `--script` refuses an odd name for any region, even one that has no buffers.
 - The link has to fail if a buffer would be outside the note's region or on a reservation, or if .bss would be on a block. So a `reserve` line for a heap that follows .bss has to be moved before a block can grow into it.
 - `--script` counts functions and symbols with no size as a buffer's namesakes, and the script's own symbols too, but not thread-local variables.

@@ -55,6 +55,10 @@ pub fn check(found: Survey) {
   own_symbols =
     regions.flat_map(region => [start_symbol(region), end_symbol(region), copy saved_dot])
   for at, entry in found.note.entries {
+    if is_numbered(entry.name) {
+      fail entry.mistake("the compiler may renumber {entry.name}, so move it out of its function")
+    }
+
     if not is_plain(entry.name) { fail entry.mistake("the name {entry.name} {plain_rule}") }
     if (by_name.get(entry.name) else []).size > 1 or own_symbols.has(entry.name) {
       fail entry.mistake("another symbol is named {entry.name} too, so rename one of them")
@@ -68,6 +72,12 @@ const plain_rule = "can only have ASCII letters, digits, _, . and $ in a linker 
 
 fn is_plain(name: Str) -> Bool {
   name.bytes.all(byte => byte is 'a'..='z' | 'A'..='Z' | '0'..='9' | '_' | '.' | '$')
+}
+
+// GCC names a function's static like buf.0, and may give that name to another in the next build.
+fn is_numbered(name: Str) -> Bool {
+  (_, some(suffix)) = name.cut_last('.') else return false
+  not suffix.is_empty() and suffix.bytes.all(byte => byte.is_digit())
 }
 
 fn check_movable(entry: Entry, symbol: Symbol, found: Survey) {

@@ -9,12 +9,12 @@ char settings[5] = {1}, ticks[3];
 char head[4] ALIGNED(8);
 static char rx[12] ALIGNED(4);
 char tx$1[8] ALIGNED(8);
+static char scratch[40] __asm__("scratch.a") ALIGNED(4);
 char pinned[4] __attribute__((section(".pinned")));
 #ifdef ADDED
 char spectrum[100] ALIGNED(4);
 #endif
 char *reset(int which) {
-  static char scratch[40] ALIGNED(4);
   char *used[] = {settings, ticks, head, rx, tx$1, pinned, scratch};
   return used[which];
 }
@@ -48,7 +48,7 @@ modes receive send
 buffer head align 8
 buffer rx align 4 live receive
 buffer tx$1 align 8 live send
-buffer scratch.0 align 4 live send in 2nd.$
+buffer scratch.a align 4 live send in 2nd.$
 new spectrum size 100 align 64 live receive in 2nd.$
 END
 
@@ -94,7 +94,7 @@ for pair in '-m32 elf_i386' '-m64 elf_x86_64'; do
   expect_at ticks 20000018
   expect_at '__overlay_2nd.$_start' 10000040
   expect_at spectrum 10000040
-  expect_at scratch.0 10000040
+  expect_at scratch.a 10000040
   expect_at '__overlay_2nd.$_end' 100000a4
   "$PROGRAM" --check firmware.elf note > out || fail "$(cat out)"
 
