@@ -714,6 +714,68 @@ test "--check lists each kind of fault, in order" {
     """
 }
 
+test "--check faults variables that a block has pushed onto the stack" {
+  sections: List<(u64, u64)> = [(0x2000_0100, 528), (0x2000_0310, 32), (0x2000_0320, 64)]
+  symbols = [
+    symbol("fft", 0x2000_0100, 528, 1),
+    symbol("errors", 0x2000_0324, 12, 2),
+    symbol("ticks", 0x2000_0320, 4, 2),
+    symbol("uptime", 0x2000_0310, 16, 2),
+    symbol("stack", 0x2000_0320, 64, 3),
+  ]
+  lines = small_ram + "buffer fft align 256 live a"
+  expect run_on(elf_file(in_bss(sections, symbols)), lines, "--check") == 1
+  expect Stdout.out == """
+    Fault: ticks shares bytes with stack, and neither is described.
+    Fault: errors shares bytes with stack, and neither is described.
+    The firmware isn't safe.
+
+    """
+}
+
+test "--check faults buffers that still share bytes once they're out of the note" {
+  symbols = [
+    symbol("tx", 0x2000_0000, 64, 1),
+    symbol("page", 0x2000_0020, 32, 2),
+    symbol("rx", 0x2000_0000, 64, 3),
+  ]
+  firmware = in_bss(symbols.map(one => (one.address, one.size)), symbols)
+  expect run_on(elf_file(firmware), small_ram, "--check") == 1
+  expect Stdout.out == """
+    Fault: tx shares bytes with rx, and neither is described.
+    Fault: page shares bytes with rx, and neither is described.
+    The firmware isn't safe.
+
+    """
+}
+
+test "--check faults no aliases, functions, constants or variables outside the regions" {
+  sections = [
+    section(1, ".bss", 0x2000_0000, 96),
+    section(2, ".ram_a", 0x2000_0100, 32),
+    section(3, ".ram_b", 0x2000_0100, 32),
+    elf.Section { ..section(4, ".table", 0x2000_0200, 16), is_writable: false },
+    section(5, ".work", 0x2000_0200, 16),
+    section(6, ".ccm_a", 0x1000_0000, 16),
+    section(7, ".ccm_b", 0x1000_0000, 16),
+  ]
+  symbols = [
+    symbol("buf.0", 0x2000_0020, 64, 1),
+    symbol("config", 0x2000_0000, 32, 1),
+    symbol("settings", 0x2000_0000, 32, 1),
+    symbol("baud", 0x2000_0004, 4, 1),
+    elf.Symbol { ..symbol("erase", 0x2000_0100, 32, 2), is_function: true },
+    elf.Symbol { ..symbol("filter", 0x2000_0100, 32, 3), is_function: true },
+    symbol("sine", 0x2000_0200, 16, 4),
+    symbol("sums", 0x2000_0200, 16, 5),
+    symbol("left", 0x1000_0000, 16, 6),
+    symbol("right", 0x1000_0000, 16, 7),
+  ]
+  lines = small_ram + "buffer buf.0 align 32 live a\nreserve stack 0x20000300 256"
+  expect run_on(elf_file(Firmware { ..radio(), sections, symbols }), lines, "--check") == 0
+  expect Stdout.out == "The firmware is safe.\n"
+}
+
 table NotBuilt | line: Str                   | message: Str {
   smaller      | "new key size 17 align 4"   | "key has 16 bytes in the ELF file, not 17"
   larger       | "new key size 15 align 4"   | "key has 16 bytes in the ELF file, not 15"
