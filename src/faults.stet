@@ -1,5 +1,5 @@
 // Judges a firmware's addresses as they are, for --check.
-import ./elf { Firmware }
+import ./elf { Firmware, Symbol }
 import ./figures
 import ./note { Note, Reservation }
 import ./problem { Alignment }
@@ -12,11 +12,25 @@ pub type Fault =
   | on_fixed(buffer: Text, from: i128)
   | clash(buffer: Text, earlier: Text, mode: Text)
   | on_reservation(symbol: Text, reservation: Text)
+  | undescribed_clash(variable: Text, earlier: Text)
 
-// No buffer has a fault, and no undescribed symbol is on a reservation.
+// No buffer has a fault, no undescribed symbol is on a reservation, and no two undescribed
+// variables clash.
 pub spec fn is_safe(found: Survey) -> Bool {
   are_buffers_safe(found, found.located.size)
     and every reservation in found.note.reservations { found.has_only_buffers_in(reservation.span) }
+    and are_undescribed_apart(found)
+}
+
+// Two names for a byte of one section are aliases, and do no harm.
+spec fn are_undescribed_apart(found: Survey) -> Bool {
+  every a in found.firmware.symbols {
+    every b in found.firmware.symbols {
+      if found.is_undescribed_variable(a) and found.is_undescribed_variable(b) {
+        a.section == b.section or not a.span().overlaps(b.span())
+      }
+    }
+  }
 }
 
 spec fn are_buffers_safe(found: Survey, count: Int) -> Bool {
@@ -135,4 +149,19 @@ pub proof fn a_byte_has_one_owner(found: Survey, mode: Text, address: i128, i: S
   claim if found.located[j].buffer.is_live_in(mode) and has(found.located[j], address) { i == j }
 
   prove not found.is_fixed(address)
+}
+
+// Nor may variables of two writable sections have one byte of a region, unless both are buffers.
+pub proof fn only_buffers_share(found: Survey, address: i128, a: Symbol, b: Symbol) {
+  require is_safe(found), any region in found.note.regions { region.span.has(address) }
+  require writes_to(found.firmware, a, address), writes_to(found.firmware, b, address)
+  require a.section != b.section
+  claim any one in found.located { one.symbol == a }
+}
+
+spec fn writes_to(firmware: Firmware, symbol: Symbol, address: i128) -> Bool {
+  firmware.symbols.has(symbol)
+    and symbol.span().has(address)
+    and not symbol.is_function
+    and any section in firmware.sections { section.index == symbol.section and section.is_writable }
 }

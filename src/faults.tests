@@ -1,11 +1,20 @@
 // Compares the faults with a model that lists every byte of a small, crowded firmware.
 import random
 import ./boards { addresses, live_text }
-import ./elf_files { in_bss, symbol }
+import ./elf_files { in_bss, section, symbol }
 import ./samples { Mode, Sketch }
 
-// Each variable has a section to itself. One with no region is undescribed.
-data Variable { name: Text, start: u64, sketch: Sketch, region: Text? }
+// A `plain` variable has a section to itself, and the `pooled` ones are all in one.
+table Kind | can_clash: Bool {
+  plain    | true
+  pooled   | true
+  function | false
+  constant | false
+  absolute | false
+}
+
+// One with no region is undescribed.
+data Variable { name: Text, start: u64, sketch: Sketch, region: Text?, kind: Kind }
 
 fn Variable.bytes(self) -> List<u64> { addresses(@start, @sketch.size) }
 
@@ -14,13 +23,43 @@ fn region_at(byte: u64) -> Text {
   if byte < 32 { "LOW" } else { "HIGH" }
 }
 
-fn random_variable(edit rng: random.Rng, number: Int) -> Variable {
+fn random_variable(edit rng: random.Rng, number: Int, is_buffer: Bool) -> Variable {
   modes = List.filled_by(rng.below(3), _ => Mode.all[rng.below(Mode.all.size)])
   sketch = Sketch { size: u64(1 + rng.below(8)), alignment: u64(1 << rng.below(3)), modes }
   start = u64(if rng.below(4) == 0 { rng.below(56) } else { 4 * rng.below(14) })
   home = region_at(if rng.below(6) == 0 { 63 - start } else { start })
-  region: Text? = if rng.below(3) == 0 { none } else { home }
-  Variable { name: "v{rng.below(10)}_{number}", start, sketch, region }
+  name = "v{rng.below(10)}_{number}"
+  if is_buffer {
+    return Variable { name, start, sketch, region: home, kind: :plain }
+  }
+
+  kind = if rng.below(3) == 0 { Kind.plain } else { Kind.all[rng.below(Kind.all.size)] }
+  beyond: u64 = if rng.below(5) == 0 { 64 } else { 0 }
+  Variable { name, start: start + beyond, sketch, region: none, kind }
+}
+
+fn firmware_of(variables: [Variable]) -> Firmware {
+  var firmware = in_bss(variables.map(one => (one.start, u64(one.sketch.size))), [])
+  pool = u32(variables.size + 1)
+  firmware.sections.push(section(pool, ".pool", 0, 0))
+  for at, one in variables {
+    var made = symbol(one.name, one.start, one.sketch.size, u32(at + 1))
+    match one.kind {
+      :plain => {}
+      :pooled => made.section = pool
+      :function => made.is_function = true
+      :constant => firmware.sections[at].is_writable = false
+      :absolute => made.section = none
+    }
+
+    firmware.symbols.push(made)
+  }
+
+  for address in addresses(0, 64) {
+    firmware.symbols.extend([symbol("label", address, 0, none), symbol("label", address, 0, pool)])
+  }
+
+  firmware
 }
 
 fn model(variables: [Variable], reserved: [List<u64>]) -> List<Fault> {
@@ -56,13 +95,34 @@ fn model(variables: [Variable], reserved: [List<u64>]) -> List<Fault> {
     }
   }
 
+  expected + clashes_among(others.filter(one => one.kind.can_clash))
+}
+
+fn clashes_among(by_name: [Variable]) -> List<Fault> {
+  ordered = by_name.sorted_by(one => one.start)
+  var expected = List<Fault>()
+  for at, one in ordered {
+    for earlier in ordered[..at] {
+      if one.kind is :pooled and earlier.kind is :pooled { continue }
+      if one.bytes().any(byte => byte < 64 and earlier.bytes().has(byte)) {
+        expected.push(:undescribed_clash(one.name, earlier.name))
+        break
+      }
+    }
+  }
+
   expected
 }
 
 test "the faults are those that a look at each byte finds" {
   var rng = random.new(each(0..600)), lines = "region LOW 0 32\nregion HIGH 32 32\n"
   lines.add("modes boot run update sleep\n")
-  variables = List.filled_by(1 + rng.below(10), number => random_variable(edit rng, number))
+  (most, buffers_in_six) = each((10, 4), (24, 1))
+  variables = List.filled_by(1 + rng.below(most), number => {
+    is_buffer = rng.below(6) < buffers_in_six
+    random_variable(edit rng, number, is_buffer)
+  })
+
   for one in variables {
     region = one.region else continue
     subject = if rng.below(2) == 0 {
@@ -78,13 +138,7 @@ test "the faults are those that a look at each byte finds" {
     List.filled_by(rng.below(3), _ => addresses(u64(rng.below(48)), u64(1 + rng.below(16))))
   for at, bytes in reserved { lines.add("reserve r{at} {bytes[0]} {bytes.size}\n") }
 
-  symbols = List.filled_by(variables.size, at => {
-    symbol(variables[at].name, variables[at].start, variables[at].sketch.size, u32(at + 1))
-  })
-
-  sections = symbols.map(one => (one.address, one.size))
-  labels = addresses(0, 64).map(address => symbol("label", address, 0, none))
-  found = survey_as_built(in_bss(sections, symbols + labels), note.parse(lines))
+  found = survey_as_built(firmware_of(variables), note.parse(lines))
   expect all(found) == model(variables, reserved)
 }
 

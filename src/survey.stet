@@ -237,6 +237,14 @@ pub fn Survey.unmoved_symbols(self, only: Region?) -> List<Symbol> {
 
 pub fn Survey.undescribed_symbols(self) -> List<Symbol> { @unmoved_symbols(none) }
 
+// Whether it's in a region and in a writable section, and is neither a buffer nor a function.
+pub spec fn Survey.is_undescribed_variable(self, symbol: Symbol) -> Bool {
+  not symbol.is_function
+    and (every one in @located { one.symbol != symbol })
+    and (any region in @note.regions { region.span.overlaps(symbol.span()) })
+    and any section in @firmware.sections { symbol.section == section.index and section.is_writable }
+}
+
 pub spec fn Survey.has_only_buffers_in(self, span: Span) -> Bool {
   every symbol in @firmware.symbols {
     if symbol.span().overlaps(span) {
