@@ -98,7 +98,9 @@ pub fn all(found: Survey) -> List<Fault> {
     faults.append(found.located[..at].filter_map(earlier => clash(one, earlier, found.note.modes)))
   }
 
-  faults + found.note.reservations.flat_map(reservation => trespassers(reservation, found))
+  faults
+    + found.note.reservations.flat_map(reservation => trespassers(reservation, found))
+    + undescribed_clashes(in_order(found.undescribed_variables()))
 }
 
 fn span_of(one: Located) -> Span {
@@ -128,9 +130,49 @@ fn clash(one: Located, earlier: Located, modes: [Text]) -> Fault? {
 fn trespassers(reservation: Reservation, found: Survey) -> List<Fault> {
   claim result.is_empty() == found.has_only_buffers_in(reservation.span)
 
-  found.undescribed_in(reservation.span)
-    .sorted_by(symbol => (symbol.address, symbol.name[..]))
+  in_order(found.undescribed_in(reservation.span))
     .map(symbol => Fault.on_reservation(symbol.name, reservation.name))
+}
+
+fn in_order(symbols: [Symbol]) -> List<Symbol> {
+  symbols.sorted_by(symbol => (symbol.address, symbol.name[..]))
+}
+
+// Goes up through memory, and compares each variable with just the earlier ones that reach it.
+fn undescribed_clashes(variables: [Symbol]) -> List<Fault> {
+  proved require every i, one in variables {
+    every j in 0..i { variables[j].address <= one.address }
+  }
+
+  claim result.is_empty() == has_no_clash(variables, variables.size)
+
+  var faults = List<Fault>(), reaching = List<Symbol>()
+  for at, one in variables {
+    invariant faults.is_empty() == has_no_clash(variables, at)
+    invariant every earlier in reaching { variables[..at].has(earlier) }
+    invariant every j in 0..at {
+      reaching.has(variables[j]) or variables[j].span().end <= variables[at - 1].address
+    }
+
+    reaching.retain(earlier => earlier.span().end > one.address)
+    if reaching.first_where(earlier => do_clash(one, earlier)) is some(first) {
+      faults.push(:undescribed_clash(one.name, first.name))
+    }
+
+    reaching.push(one)
+  }
+
+  faults
+}
+
+fn do_clash(a: Symbol, b: Symbol) -> Bool { a.section != b.section and a.span().overlaps(b.span()) }
+
+spec fn has_no_clash(variables: [Symbol], count: Int) -> Bool {
+  every i, one in variables {
+    if i < count {
+      every j in 0..i { not do_clash(one, variables[j]) }
+    }
+  }
 }
 
 // The harm that a firmware called safe must never do: in any mode, a byte that a live buffer uses
@@ -157,6 +199,21 @@ pub proof fn only_buffers_share(found: Survey, address: i128, a: Symbol, b: Symb
   require writes_to(found.firmware, a, address), writes_to(found.firmware, b, address)
   require a.section != b.section
   claim any one in found.located { one.symbol == a }
+
+  prove a.span().overlaps(b.span())
+  prove any region in found.note.regions {
+    region.span.overlaps(a.span()) and region.span.overlaps(b.span())
+  }
+
+  prove if every one in found.located { one.symbol != a } {
+    found.is_fixed(address) and found.is_undescribed_variable(a)
+  }
+
+  prove if found.is_fixed(address) {
+    every one in found.located { not has(one, address) }
+  }
+
+  prove if found.is_fixed(address) { found.is_undescribed_variable(b) }
 }
 
 spec fn writes_to(firmware: Firmware, symbol: Symbol, address: i128) -> Bool {

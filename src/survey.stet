@@ -242,7 +242,22 @@ pub spec fn Survey.is_undescribed_variable(self, symbol: Symbol) -> Bool {
   not symbol.is_function
     and (every one in @located { one.symbol != symbol })
     and (any region in @note.regions { region.span.overlaps(symbol.span()) })
-    and any section in @firmware.sections { symbol.section == section.index and section.is_writable }
+    and any section in @firmware.sections {
+      symbol.section == section.index and section.is_writable
+    }
+}
+
+pub fn Survey.undescribed_variables(self) -> List<Symbol> {
+  claim every symbol in result { @firmware.symbols.has(symbol) }
+  claim every symbol in @firmware.symbols { result.has(symbol) == @is_undescribed_variable(symbol) }
+
+  writable = Set.of(@firmware.sections.filter(one => one.is_writable).map(one => one.index))
+  @undescribed_symbols().filter(symbol => {
+    not symbol.is_function
+      and symbol.section is some(index)
+      and writable.has(index)
+      and @note.regions.any(region => region.span.overlaps(symbol.span()))
+  })
 }
 
 pub spec fn Survey.has_only_buffers_in(self, span: Span) -> Bool {
