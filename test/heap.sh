@@ -63,3 +63,70 @@ compile firmware "$buffers $others"
 plan "$ccm" "$bss"
 link firmware.o || fail "$(cat err)"
 expect_end 20000060
+
+# ld knows where it has put .bss, even one that it drops. No heap may begin below its region's block.
+mark='bss_end = ABSOLUTE(ADDR(.bss) + SIZEOF(.bss));'
+expect_end_of_bss() {
+  end=$(address_of bss_end)
+  expect_end "$end"
+  case $end in
+    2*) test $((0x$end)) -ge $((0x$(address_of __overlay_RAM_end))) || fail "the heap is on the block" ;;
+  esac
+}
+
+# Any section may come before .bss, on either side of the INCLUDE. Nothing uses ticks, so only
+# --gc-sections leaves .bss empty, and the plan can't foresee that.
+compile firmware "$buffers $others char ticks[3];"
+for other in "$ccm" '.ccm : { *(.ccm) } > CCM AT > FLASH' '.ccm (NOLOAD) : { *(.ccm) } > RAM' \
+  '.ccm 0x20000300 (COPY) : { *(.ccm) }' "$ccm .id : { LONG(1) } > FLASH"; do
+  for line in "$bss" '.bss : { *(.bss.*) } > RAM' '.bss : { *(.bss .bss.* COMMON) } > CCM' \
+    '.bss 0x20000200 : { *(.bss*) } > RAM' '.bss : ALIGN(256) { *(.bss*) } > RAM' \
+    '.bss : { _sbss = .; *(.bss*) . = ALIGN(4); } > RAM'; do
+    for side in before after; do
+      if [ $side = before ]; then plan "$other" "$line $mark"; else plan '' "$other $line $mark"; fi
+      for option in --no-gc-sections --gc-sections; do
+        link $option firmware.o || fail "$(cat err)"
+        expect_end_of_bss
+      done
+    done
+  done
+done
+
+# Takes the complaint, and what to link.
+expect_no_link() {
+  if link "$2"; then fail "it linked, with _end at $(address_of _end), although $1"; fi
+  grep -qF "overlay: $1" err || fail "$1: $(cat err)"
+}
+
+# This .bss stays where it was, so the heap would begin on the block, or just below it.
+for flag in 'char flag[4] = {1};' 'char flag[32] = {1};' 'char flag[33] = {1};'; do
+  compile firmware "$buffers $flag"
+  plan '' '.bss ADDR(.data) + SIZEOF(.data) : { *(.bss*) } > RAM'
+  expect_no_link ".bss is empty, and what follows it would be on RAM's block" firmware.o
+done
+
+# Nothing holds an empty .bss in place if the firmware is all in an archive, or if its assembler
+# adds no plain .bss section, as Clang's doesn't. A variable does.
+compile firmware "$buffers"
+compile ticks 'char ticks[4];'
+objcopy -R .bss ticks.o
+objcopy -R .bss firmware.o bare.o
+ar rc firmware.a firmware.o
+plan '' "$bss"
+for input in bare.o firmware.a; do
+  expect_no_link '.bss is empty, and ld may drop it' $input
+  link $input ticks.o || fail "$(cat err)"
+  expect_end 20000044
+done
+
+# --gc-sections still drops the unused variables of a library that has no -fdata-sections.
+echo 'char unused[64];' > library.c
+cc -m32 -c library.c
+ar rc library.a library.o
+link --gc-sections firmware.o --whole-archive library.a || fail "$(cat err)"
+expect_end 20000040
+
+# A firmware with an empty .bss is safe, and can be planned again.
+"$PROGRAM" --check firmware.elf note > out || fail "$(cat out)"
+"$PROGRAM" --script again.ld firmware.elf note > out
+cmp overlay.ld again.ld
