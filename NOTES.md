@@ -1,6 +1,7 @@
 # Notes
 
 ## Open questions
+- Rule 13 has one known gap. If my linker script sends every object's plain `.bss` section somewhere other than .bss, after the INCLUDE, ld still drops an empty .bss, and the link doesn't fail. The script could only tell by naming the symbol. Should the note name it?
 - With `--only`, a buffer that lies in the region but goes in another stays where it is, so rule 1 keeps the plan off it. Its bytes count as fixed in every mode, so the region can miss where a plain run fits. Should a buffer that's never live with it be allowed to share them?
 
 ## Rules that must always hold
@@ -18,6 +19,7 @@
     - ld can't tell a buffer from two variables of its name, added since the plan, whose sizes add up to its own.
 11. `--check` exits with 0 exactly when none of its faults exists.
 12. With `--only`, no address is proposed for a buffer that goes in another region. It stays where it is, and no buffer lands on it.
+13. In a firmware that links with the script, a symbol that follows .bss marks where .bss ends, in .bss's region, even if .bss is empty.
 
 ## Other rules
 - The firmware is in one mode at a time. A buffer whose contents outlast a change of mode has to list both modes, and two jobs that can run side by side need a mode of their own.
@@ -45,6 +47,7 @@
 - For `--script`, a numbered name like `buf.0` has at least one digit after its last dot, so `buf.` is accepted.
 - `--script` refuses an odd name for any region, even one that has no buffers.
 - The link has to fail if a buffer would be outside the note's region or on a reservation, or if .bss would be on a block. So a `reserve` line for a heap that follows .bss has to be moved before a block can grow into it.
+- The script can't see whether a symbol follows .bss. So the link fails for an empty .bss that it can't keep, or that starts in a block or in the alignment gap before one, even if no symbol would suffer.
 - `--script` counts functions and symbols with no size as a buffer's namesakes, and the script's own symbols too, but not thread-local variables.
 - `--script` writes FILE whole or not at all, before it prints. If it can't, or if FILE is one of the two inputs, it prints no report and exits with 3.
 - `--check` refuses what a plain run refuses. That includes a buffer with no `in` that lies in no one region, and a `padding` line that a variable has moved onto.

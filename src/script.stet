@@ -8,7 +8,7 @@
 import ./blocks { Block, end_symbol, start_symbol }
 import ./elf { Firmware, Section, Symbol }
 import ./note { Entry, Mistake, Reservation }
-import ./problem { Buffer, Region }
+import ./problem { Alignment, Buffer, Region }
 import ./spans { Span, address_text }
 import ./survey { Survey }
 
@@ -20,6 +20,24 @@ const heading = """
 
 // This symbol keeps the location counter, which a block in another region mustn't carry off.
 const saved_dot = "__overlay_dot"
+
+// The blocks may take all of .bss. ld would then drop it without moving the location counter there,
+// and a following `_end = .;` would mark the end of whichever section came before.
+//
+// But ld keeps an empty section if KEEP names one of its inputs, and GNU as gives each object a
+// plain .bss, which -fdata-sections leaves empty. This names those, outside archives, without
+// taking them: they're writable, so ONLY_IF_RO has ld use the second .overlay_keep, whose ALIGNOF
+// is 0. If there are none, ld uses the first, and only a variable can keep .bss.
+const keep_bss = """
+
+  .overlay_keep : ONLY_IF_RO \{
+    KEEP(:*(.bss))
+    ASSERT(SIZEOF(.bss) != 0 || ALIGNOF(.overlay_keep) == 0,
+      "overlay: .bss is empty, and ld may drop it and misplace a symbol after it, such as _end. Leave a variable in .bss.");
+  }
+  .overlay_keep : \{ }
+
+  """
 
 const block_prefix = ".overlay_block."
 const buffer_prefix = ".overlay_buffer."
@@ -93,7 +111,8 @@ fn check_movable(entry: Entry, symbol: Symbol, found: Survey) {
 }
 
 pub fn text(planned: [Block], reservations: [Reservation]) -> Text {
-  heading + planned.map(block => block_text(block, reservations)).join("")
+  if planned.is_empty() { return heading }
+  heading + planned.map(block => block_text(block, reservations)).join("") + keep_bss
 }
 
 fn block_text(block: Block, reservations: [Reservation]) -> Text {
@@ -115,7 +134,7 @@ fn block_text(block: Block, reservations: [Reservation]) -> Text {
     lines.add(buffer_text(buffer, block.plan.starts[index], region, reserved))
   }
 
-  lines.add(bss_assertion(region))
+  lines.add(bss_assertion(region) + empty_bss_assertion(region, block.estimate.alignment))
   was_here = lies_in(saved_dot, saved_dot, region.span)
   lines + "\n. = {was_here} ? MAX({saved_dot}, ABSOLUTE({end})) : {saved_dot};\n"
 }
@@ -127,6 +146,18 @@ fn bss_assertion(region: Region) -> Text {
   is_above = "{first} >= ABSOLUTE({end_symbol(region)})"
   fault = ".bss is on {region.name}'s block. Let the linker pick its address"
   "\n" + assertion("{size} == 0 || {is_below} || {is_above}", fault)
+}
+
+// If such a .bss is empty, it's the heap after it that would be on the block.
+fn empty_bss_assertion(region: Region, alignment: Alignment) -> Text {
+  (heap, start) = ("ABSOLUTE(ADDR(.bss))", "ABSOLUTE({start_symbol(region)})")
+  is_below = "ALIGN({heap}, {alignment}) < {start}"
+  is_above = "{heap} >= ABSOLUTE({end_symbol(region)})"
+  fault = ".bss is empty, and what follows it would be on {region.name}'s block"
+  assertion(
+    "SIZEOF(.bss) != 0 || {is_below} || {is_above}",
+    "{fault}. Let the linker pick its address",
+  )
 }
 
 fn assertion(rule: Str, fault: Str) -> Text { "ASSERT({rule},\n  \"overlay: {fault}.\")\n" }
