@@ -776,6 +776,26 @@ test "--check faults no aliases, functions, constants or variables outside the r
   expect Stdout.out == "The firmware is safe.\n"
 }
 
+test "--check faults a reservation in a block's hole, but not one that touches the block" {
+  symbols = [
+    symbol("tx", 0x2000_0000, 100, 1),
+    symbol("rx", 0x2000_0200, 100, 2),
+    symbol("__overlay_RAM_start", 0x2000_0000, 0, 1),
+    symbol("__overlay_RAM_end", 0x2000_0264, 0, 2),
+  ]
+  lines = """
+    buffer rx align 512
+    buffer tx align 512
+    reserve mailbox 0x200001f0 16
+    reserve heap 0x20000264 64
+    """
+
+  firmware = in_bss([(0x2000_0000, 100), (0x2000_0200, 100)], symbols)
+  expect run_on(elf_file(firmware), small_ram + lines, "--check") == 1
+  expect Stdout.out
+    == "Fault: RAM's block is on the reservation mailbox.\nThe firmware isn't safe.\n"
+}
+
 table NotBuilt | line: Str                   | message: Str {
   smaller      | "new key size 17 align 4"   | "key has 16 bytes in the ELF file, not 17"
   larger       | "new key size 15 align 4"   | "key has 16 bytes in the ELF file, not 15"

@@ -1,0 +1,44 @@
+#!/bin/sh
+# Links a block that has a hole, beside or over a reservation. Startup code zeroes the whole block.
+set -eu
+
+echo 'char rx[3], tx[3]; void reset(void) {}' > firmware.c
+cc -m32 -fno-pie -fdata-sections -c firmware.c
+
+fail() { echo "RAM at $origin, $mailbox: $*"; exit 1; }
+
+link() { ld -m elf_i386 -e reset --fatal-warnings -T firmware.ld firmware.o -o "$1" 2> err; }
+
+# Takes RAM's start, and the buffers' alignment. RAM has 16 bytes.
+prepare() {
+  origin=$1 mailbox=
+  cat > firmware.ld <<END
+MEMORY { RAM (rw) : ORIGIN = $origin, LENGTH = 16 }
+SECTIONS {
+  .text 0x08000000 : { *(.text*) }
+  INCLUDE overlay.ld
+  .bss (NOLOAD) : { *(.bss*) } > RAM
+  /DISCARD/ : { *(.eh_frame) *(.note*) }
+}
+END
+  printf '%s\n' "region RAM $origin 16" 'free RAM' 'modes run' \
+    "buffer rx align $2" "buffer tx align $2" > note
+  : > overlay.ld
+  link first.elf || fail "$(cat err)"
+}
+
+# Takes the start and size of the mailbox.
+plan() {
+  mailbox="reserve mailbox $1 $2"
+  { cat note; echo "$mailbox"; } > reserved
+  "$PROGRAM" --script overlay.ld first.elf reserved > out
+}
+
+expect_no_link() {
+  if link relinked.elf; then fail "it linked"; fi
+  grep -qF "overlay: RAM's block is on the reservation" err || fail "$(cat err)"
+}
+
+prepare 0x20000000 8
+plan 0x20000004 4
+expect_no_link
