@@ -52,7 +52,7 @@ spec fn is_problem_of(found: Survey, problem: Problem) -> Bool {
 }
 
 spec fn is_old_hole(found: Survey, region: Region, address: i128) -> Bool {
-  old_block(found.firmware, region) is some(block)
+  linked_block(found.firmware, region) is some(block)
     and block.has(address)
     and found.is_fixed_unclaimed(region, address)
 }
@@ -67,11 +67,12 @@ pub fn old_holes(found: Survey, region: Region) -> List<Span> {
     covers(result, address) == is_old_hole(found, region, address)
   }
 
-  block = old_block(found.firmware, region) else return []
+  block = linked_block(found.firmware, region) else return []
   spans.uncovered(block, spans.uncovered(block, found.fixed_unclaimed_in(region)))
 }
 
-fn old_block(firmware: Firmware, region: Region) -> Span? {
+// Returns the region's block, in a firmware that was linked with the script.
+pub fn linked_block(firmware: Firmware, region: Region) -> Span? {
   start = try address_of(firmware, start_symbol(region))
   end = try address_of(firmware, end_symbol(region))
   if start <= end { Span { start, end } } else { none }

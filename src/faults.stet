@@ -1,4 +1,5 @@
 // Judges a firmware's addresses as they are, for --check.
+import ./blocks { linked_block }
 import ./elf { Firmware, Symbol }
 import ./figures
 import ./note { Note, Reservation }
@@ -12,14 +13,25 @@ pub type Fault =
   | on_fixed(buffer: Text, from: i128)
   | clash(buffer: Text, earlier: Text, mode: Text)
   | on_reservation(symbol: Text, reservation: Text)
+  | block_on_reservation(region: Text, reservation: Text)
   | undescribed_clash(variable: Text, earlier: Text)
 
-// No buffer has a fault, no undescribed symbol is on a reservation, and no two undescribed
+// No buffer has a fault, no undescribed symbol or block is on a reservation, and no two undescribed
 // variables clash.
 pub spec fn is_safe(found: Survey) -> Bool {
   are_buffers_safe(found, found.located.size)
     and every reservation in found.note.reservations { found.has_only_buffers_in(reservation.span) }
+    and every reservation in found.note.reservations { has_no_block_in(found, reservation.span) }
     and are_undescribed_apart(found)
+}
+
+// Startup code zeroes every byte of a block, whether or not a buffer has it.
+spec fn has_no_block_in(found: Survey, span: Span) -> Bool {
+  every region in found.note.regions {
+    if linked_block(found.firmware, region) is some(block) {
+      every address: i128 { not (block.has(address) and span.has(address)) }
+    }
+  }
 }
 
 // Two names for a byte of one section are aliases, and do no harm.

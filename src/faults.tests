@@ -62,7 +62,17 @@ fn firmware_of(variables: [Variable]) -> Firmware {
   firmware
 }
 
-fn model(variables: [Variable], reserved: [List<u64>]) -> List<Fault> {
+// A block that two symbols mark. It may lie anywhere, even outside its region.
+data Marked { region: Text, start: u64, size: u64 }
+
+fn Marked.symbols(self) -> List<Symbol> {
+  [
+    symbol("__overlay_{@region}_start", @start, 0, none),
+    symbol("__overlay_{@region}_end", @start + @size, 0, none),
+  ]
+}
+
+fn model(variables: [Variable], marked: [Marked], reserved: [List<u64>]) -> List<Fault> {
   buffers = variables.filter(one => one.region is not none)
   others = variables.filter(one => one.region is none).sorted_by(one => one.name[..])
   fixed = others.flat_map(one => one.bytes()) + reserved.flat_map(bytes => copy bytes)
@@ -91,6 +101,12 @@ fn model(variables: [Variable], reserved: [List<u64>]) -> List<Fault> {
         if one.bytes().any(byte => bytes.has(byte)) {
           expected.push(:on_reservation(one.name, "r{at}"))
         }
+      }
+    }
+
+    for block in marked {
+      if addresses(block.start, block.size).any(byte => bytes.has(byte)) {
+        expected.push(:block_on_reservation(block.region, "r{at}"))
       }
     }
   }
@@ -138,8 +154,13 @@ test "the faults are those that a look at each byte finds" {
     List.filled_by(rng.below(3), _ => addresses(u64(rng.below(48)), u64(1 + rng.below(16))))
   for at, bytes in reserved { lines.add("reserve r{at} {bytes[0]} {bytes.size}\n") }
 
-  found = survey_as_built(firmware_of(variables), note.parse(lines))
-  expect all(found) == model(variables, reserved)
+  marked = ["LOW", "HIGH"].filter(_ => rng.below(2) == 0).map(region => {
+    Marked { region, start: u64(rng.below(48)), size: u64(rng.below(24)) }
+  })
+
+  var firmware = firmware_of(variables)
+  firmware.symbols.append(marked.flat_map(block => block.symbols()))
+  expect all(survey_as_built(firmware, note.parse(lines))) == model(variables, marked, reserved)
 }
 
 test "a buffer on another section's unnamed bytes is on fixed bytes, unless they're padding" {
@@ -147,4 +168,14 @@ test "a buffer on another section's unnamed bytes is on fixed bytes, unless they
   lines = "region RAM 0 16\nmodes run\nbuffer rx align 4\n"
   expect all(survey_as_built(firmware, note.parse(lines))) == [Fault.on_fixed("rx", 6)]
   expect all(survey_as_built(firmware, note.parse(lines + "padding 6 2"))).is_empty()
+}
+
+test "a block that ends a 32-bit chip's memory is found, although ld gives its end as 0" {
+  marks = [
+    symbol("__overlay_RAM_start", 0xffff_fff8, 0, none),
+    symbol("__overlay_RAM_end", 0, 0, none),
+  ]
+  lines = "region RAM 0xfffffff0 16\nmodes run\nreserve mailbox 0xffffffff 1"
+  expect all(survey_as_built(in_bss([], marks), note.parse(lines)))
+    == [Fault.block_on_reservation("RAM", "mailbox")]
 }

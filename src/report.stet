@@ -81,6 +81,8 @@ fn fault_text(fault: Fault) -> Text {
     :clash(buffer, earlier, mode) =>
       "{buffer} shares bytes with {earlier}, and both are live in {mode}"
     :on_reservation(symbol, reservation) => "{symbol} is on the reservation {reservation}"
+    :block_on_reservation(region, reservation) =>
+      "{region}'s block is on the reservation {reservation}"
     :undescribed_clash(variable, earlier) =>
       "{variable} shares bytes with {earlier}, and neither is described"
   }

@@ -9,7 +9,7 @@ fail() { echo "RAM at $origin, $mailbox: $*"; exit 1; }
 
 link() { ld -m elf_i386 -e reset --fatal-warnings -T firmware.ld firmware.o -o "$1" 2> err; }
 
-# Takes RAM's start, and the buffers' alignment. RAM has 16 bytes.
+# Takes RAM's start. It has 16 bytes.
 prepare() {
   origin=$1 mailbox=
   cat > firmware.ld <<END
@@ -22,7 +22,7 @@ SECTIONS {
 }
 END
   printf '%s\n' "region RAM $origin 16" 'free RAM' 'modes run' \
-    "buffer rx align $2" "buffer tx align $2" > note
+    "buffer rx align 8" "buffer tx align 8" > note
   : > overlay.ld
   link first.elf || fail "$(cat err)"
 }
@@ -39,6 +39,26 @@ expect_no_link() {
   grep -qF "overlay: RAM's block is on the reservation" err || fail "$(cat err)"
 }
 
-prepare 0x20000000 8
+prepare 0x20000000
 plan 0x20000004 4
 expect_no_link
+
+# The block is RAM's first 11 bytes. Both the link and --check have to object exactly if the mailbox
+# has one of them.
+for start in 0 0x20000000 0xfffffff0; do
+  prepare $start
+  "$PROGRAM" --script overlay.ld first.elf note > out
+  link unaware.elf || fail "$(cat err)"
+  for offset in $(seq 0 15); do
+    plan $((start + offset)) 1
+    code=0
+    "$PROGRAM" --check unaware.elf reserved > out || code=$?
+    if [ $offset -lt 11 ]; then
+      expect_no_link
+      test $code = 1 && grep -qx "Fault: RAM's block is on the reservation mailbox." out \
+        || fail "$(cat out)"
+    else
+      link relinked.elf && test $code = 0 || fail "$(cat err out)"
+    fi
+  done
+done
