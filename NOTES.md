@@ -20,6 +20,7 @@
 11. `--check` exits with 0 exactly when none of its faults exists.
 12. With `--only`, no address is proposed for a buffer that goes in another region. It stays where it is, and no buffer lands on it.
 13. In a firmware that links with the script, a symbol that follows .bss marks where .bss ends, in .bss's region, even if .bss is empty.
+14. In a firmware that links with the script, no byte of a block is on a reservation.
 
 ## Other rules
 - The firmware is in one mode at a time. A buffer whose contents outlast a change of mode has to list both modes, and two jobs that can run side by side need a mode of their own.
@@ -43,10 +44,10 @@
 - Regions can't overlap, reservations and padding have to lie inside them, and padding can't cover a symbol that has a size, or any part of a thread-local section. The one exception is a described buffer that another section lies over, since a hole in one overlay can fall in another's buffer.
 - A symbol with no size may be a mere label, or a variable written in assembly. Padding over its address is accepted with a warning, and a fixed span that holds nothing else is listed under its name, unless the span is unclaimed.
 - An alignment is a power of two, and has to be given. A number with a leading zero is refused, since a linker script would read it as octal.
-- An earlier link's block is what lies between the region's own two symbols, `__overlay_REGION_start` and `__overlay_REGION_end`. If one is missing or repeated, or they're out of order, there's no such block. Its holes aren't counted in `--script`'s warning of unclaimed bytes.
+- A linked firmware's block, for `--check` and for planning again, is what lies between the region's own two symbols, `__overlay_REGION_start` and `__overlay_REGION_end`. If one is missing or repeated, or they're out of order, there's no such block. In a region that ends a 32-bit chip's memory, an end of 0 means the top. Its holes aren't counted in `--script`'s warning of unclaimed bytes.
 - For `--script`, a numbered name like `buf.0` has at least one digit after its last dot, so `buf.` is accepted.
 - `--script` refuses an odd name for any region, even one that has no buffers.
-- The link has to fail if a buffer would be outside the note's region or on a reservation, or if .bss would be on a block. So a `reserve` line for a heap that follows .bss has to be moved before a block can grow into it.
+- The link has to fail if a buffer would be outside the note's region, if a buffer or a block would be on a reservation, or if .bss would be on a block. So a `reserve` line for a heap that follows .bss has to be moved before a block can grow into it.
 - The script can't see whether a symbol follows .bss. So the link fails for an empty .bss that it can't keep, or that starts in a block or in the alignment gap before one, even if no symbol would suffer.
 - `--script` counts functions and symbols with no size as a buffer's namesakes, and the script's own symbols too, but not thread-local variables.
 - `--script` writes FILE whole or not at all, before it prints. If it can't, or if FILE is one of the two inputs, it prints no report and exits with 3.

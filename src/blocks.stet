@@ -75,6 +75,13 @@ pub fn old_holes(found: Survey, region: Region) -> List<Span> {
 pub fn linked_block(firmware: Firmware, region: Region) -> Span? {
   start = try address_of(firmware, start_symbol(region))
   end = try address_of(firmware, end_symbol(region))
+
+  // The address after a 32-bit chip's last byte is written as 0.
+  top = i128(1) << 32
+  if firmware.is_32_bit and region.span.end == top and end == 0 and region.span.has(start) {
+    return Span { start, end: top }
+  }
+
   if start <= end { Span { start, end } } else { none }
 }
 

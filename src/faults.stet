@@ -3,7 +3,7 @@ import ./blocks { linked_block }
 import ./elf { Firmware, Symbol }
 import ./figures
 import ./note { Note, Reservation }
-import ./problem { Alignment }
+import ./problem { Alignment, Region }
 import ./spans { Span }
 import ./survey { Located, Survey }
 
@@ -20,9 +20,12 @@ pub type Fault =
 // variables clash.
 pub spec fn is_safe(found: Survey) -> Bool {
   are_buffers_safe(found, found.located.size)
-    and every reservation in found.note.reservations { found.has_only_buffers_in(reservation.span) }
-    and every reservation in found.note.reservations { has_no_block_in(found, reservation.span) }
+    and every reservation in found.note.reservations { is_left_alone(reservation.span, found) }
     and are_undescribed_apart(found)
+}
+
+spec fn is_left_alone(span: Span, found: Survey) -> Bool {
+  found.has_only_buffers_in(span) and has_no_block_in(found, span)
 }
 
 // Startup code zeroes every byte of a block, whether or not a buffer has it.
@@ -112,7 +115,7 @@ pub fn all(found: Survey) -> List<Fault> {
 
   faults
     + found.note.reservations.flat_map(reservation => trespassers(reservation, found))
-    + undescribed_clashes(in_order(found.undescribed_variables()))
+    + undescribed_clashes(found)
 }
 
 fn span_of(one: Located) -> Span {
@@ -140,18 +143,34 @@ fn clash(one: Located, earlier: Located, modes: [Text]) -> Fault? {
 }
 
 fn trespassers(reservation: Reservation, found: Survey) -> List<Fault> {
-  claim result.is_empty() == found.has_only_buffers_in(reservation.span)
+  claim result.is_empty() == is_left_alone(reservation.span, found)
 
-  in_order(found.undescribed_in(reservation.span))
-    .map(symbol => Fault.on_reservation(symbol.name, reservation.name))
+  symbols = in_order(found.undescribed_in(reservation.span))
+  regions = regions_with_blocks_in(found, reservation.span)
+  symbols.map(symbol => Fault.on_reservation(symbol.name, reservation.name))
+    + regions.map(region => Fault.block_on_reservation(region.name, reservation.name))
+}
+
+fn regions_with_blocks_in(found: Survey, span: Span) -> List<Region> {
+  claim result.is_empty() == has_no_block_in(found, span)
+
+  found.note.regions.filter(region => {
+    linked_block(found.firmware, region) is some(block) and block.overlaps(span)
+  })
 }
 
 fn in_order(symbols: [Symbol]) -> List<Symbol> {
   symbols.sorted_by(symbol => (symbol.address, symbol.name[..]))
 }
 
+fn undescribed_clashes(found: Survey) -> List<Fault> {
+  claim result.is_empty() == are_undescribed_apart(found)
+
+  clashes_going_up(in_order(found.undescribed_variables()))
+}
+
 // Goes up through memory, and compares each variable with just the earlier ones that reach it.
-fn undescribed_clashes(variables: [Symbol]) -> List<Fault> {
+fn clashes_going_up(variables: [Symbol]) -> List<Fault> {
   proved require every i, one in variables {
     every j in 0..i { variables[j].address <= one.address }
   }

@@ -130,6 +130,8 @@ fn block_text(block: Block, reservations: [Reservation]) -> Text {
     """
 
   reserved = reservations.map(one => one.span).filter(span => span.overlaps(region.span))
+  (first, last) = ("ABSOLUTE({start})", "ABSOLUTE({start}) + {block.estimate.size - 1}")
+  lines.add(assertions("{region.name}'s block", reservation_rules(first, last, reserved)))
   for index, buffer in block.plan.problem.buffers {
     lines.add(buffer_text(buffer, block.plan.starts[index], region, reserved))
   }
@@ -162,6 +164,10 @@ fn empty_bss_assertion(region: Region, alignment: Alignment) -> Text {
 
 fn assertion(rule: Str, fault: Str) -> Text { "ASSERT({rule},\n  \"overlay: {fault}.\")\n" }
 
+fn assertions(subject: Str, rules: [(Text, Text)]) -> Text {
+  rules.map(((rule, fault)) => assertion(rule, "{subject} {fault}")).join("")
+}
+
 fn buffer_text(buffer: Buffer, offset: u64, region: Region, reserved: [Span]) -> Text {
   (name, section) = (buffer.name, "{buffer_prefix}{buffer.name}")
   address = "ABSOLUTE({start_symbol(region)}) + {offset}"
@@ -189,13 +195,15 @@ fn buffer_text(buffer: Buffer, offset: u64, region: Region, reserved: [Span]) ->
     ),
     (lies_in(first, last, region.span), "isn't inside the note's {region.name}"),
   ]
-  for span in reserved {
-    is_clear = "{last} < {address_text(span.start)} || {first} > {address_text(span.end - 1)}"
-    rules.push((is_clear, "is on the reservation at {span.range_text()}"))
-  }
+  rules.append(reservation_rules(first, last, reserved))
+  "\n{section} {address} (INFO) : \{ {kept} }\n" + assertions(name, rules)
+}
 
-  asserts = rules.map(((rule, fault)) => assertion(rule, "{name} {fault}"))
-  "\n{section} {address} (INFO) : \{ {kept} }\n" + asserts.join("")
+fn reservation_rules(first: Str, last: Str, reserved: [Span]) -> List<(Text, Text)> {
+  reserved.map(span => {
+    is_clear = "{last} < {address_text(span.start)} || {first} > {address_text(span.end - 1)}"
+    (is_clear, "is on the reservation at {span.range_text()}")
+  })
 }
 
 fn lies_in(first: Str, last: Str, span: Span) -> Text {

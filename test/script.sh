@@ -68,6 +68,13 @@ expect_no_link() {
   test "$(grep -c 'overlay: ' err)" = 1 && grep -qF "overlay: $1" err || fail "$1: $(cat err)"
 }
 
+# Takes a buffer, its region and a reserved byte. The only complaints are of it and its block.
+expect_reserved() {
+  if link; then fail "it linked, although $1 is on a reservation"; fi
+  printf "%s is on the reservation at $3-$3.\n" "$2's block" "$1" > expected
+  sed -n 's/.*overlay: //p' err | diff expected -
+}
+
 expect_at() {
   nm firmware.elf | awk -v name="$1" '$3 == name { print $1 }' | grep -q "^0*$2$" \
     || fail "$1 isn't at $2: $(nm -n firmware.elf)"
@@ -157,10 +164,10 @@ END
   link || fail "$(cat err)"
   { cat note; echo 'reserve a 0x100000a3 1'; } > reserved
   "$PROGRAM" --script overlay.ld first.elf reserved > out
-  expect_no_link 'spectrum is on the reservation at 0x100000a3' ''
+  expect_reserved spectrum '2nd.$' 0x100000a3
   { cat note; echo 'reserve a 0x20000008 1'; } > reserved
   "$PROGRAM" --script overlay.ld first.elf reserved > out
-  expect_no_link 'head is on the reservation at 0x20000008' ''
+  expect_reserved head RAM 0x20000008
 done
 
 code=0
