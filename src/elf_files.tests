@@ -35,14 +35,24 @@ fn add_name(edit names: List<u8>, name: Str) -> u64 {
   offset
 }
 
-fn Writer.symbol(edit self, name: u64, symbol: Symbol, binding: Binding) {
-  kind: u64 = if symbol.is_function { 2 } else { 1 }
+// A symbol in a thread-local section is written as its offset from the first such section.
+fn kind_and_value(symbol: Symbol, firmware: Firmware) -> (u64, u64) {
+  if firmware.section_of(symbol)?.is_thread_local == true
+      and firmware.sections.first_where(one => one.is_thread_local) is some(first) {
+    return (6, symbol.address -% first.address)
+  }
+
+  (if symbol.is_function { 2 } else { 1 }, symbol.address)
+}
+
+fn Writer.symbol(edit self, name: u64, symbol: Symbol, firmware: Firmware, binding: Binding) {
+  (kind, value) = kind_and_value(symbol, firmware)
   section = u64(symbol.section else 0xfff1)  // This number means that the address is absolute.
   @put(4, [name])
-  if not @is_wide() { @words([symbol.address, symbol.size]) }
+  if not @is_wide() { @words([value, symbol.size]) }
   @put(1, [(binding.code << 4) | kind, 0])
   @put(2, [section])
-  if @is_wide() { @words([symbol.address, symbol.size]) }
+  if @is_wide() { @words([value, symbol.size]) }
 }
 
 data Header {
@@ -66,6 +76,7 @@ fn header_of(name: u64, section: Section) -> Header {
   kind: u64 = if section.has_contents { 1 } else { 8 }
   var flags: u64 = if section.is_writable { 3 } else { 2 }
   if section.name is ".text" | ".ramfunc" { flags |= 4 }  // This marks it as code.
+  if section.is_thread_local { flags |= 0x400 }
   Header { name, kind, flags, address: section.address, size: section.size }
 }
 
@@ -97,9 +108,9 @@ pub fn elf_file(
   }
 
   symbols_at = header_size + u64(body.bytes.size)
-  body.symbol(0, Symbol { name: "", address: 0, size: 0, section: 0 }, :local)
+  body.symbol(0, Symbol { name: "", address: 0, size: 0, section: 0 }, firmware, :local)
   for symbol in firmware.symbols {
-    body.symbol(add_name(edit names, symbol.name), symbol, binding)
+    body.symbol(add_name(edit names, symbol.name), symbol, firmware, binding)
   }
 
   names_at = header_size + u64(body.bytes.size)
@@ -132,6 +143,14 @@ pub fn elf_file(
 pub fn section(index: u32, name: Str, address: u64, size: u64) -> Section {
   is_writable = name is not ".text" | ".ramfunc"
   Section { index, name, address, size, is_writable, has_contents: name != ".bss" }
+}
+
+pub fn thread_local(index: u32, name: Str, address: u64, size: u64) -> Section {
+  Section {
+    ..section(index, name, address, size),
+    has_contents: name != ".tbss",
+    is_thread_local: true,
+  }
 }
 
 pub fn symbol(name: Str, address: u64, size: u64, section: u32?) -> Symbol {

@@ -3,7 +3,8 @@ import random
 import system { FakeDisk, FakeEnv, FakeLog, FakeStdout }
 import ./boards { Banks, Board, Ram, addresses, crowded_banks, live_text }
 import ./elf_files {
-  Binding, Flavor, bare_vendor, elf_file, in_bss, radio, relinked, section, symbol, vendor,
+  Binding, Flavor, bare_vendor, elf_file, in_bss, radio, relinked, section, symbol, thread_local,
+  vendor,
 }
 import ./samples { Mode, Sketch, can_fit }
 
@@ -749,7 +750,7 @@ test "--check faults buffers that still share bytes once they're out of the note
     """
 }
 
-test "--check faults no aliases, functions, constants or variables outside the regions" {
+test "--check faults no aliases, functions, constants, thread-locals or variables in no region" {
   sections = [
     section(1, ".bss", 0x2000_0000, 96),
     section(2, ".ram_a", 0x2000_0100, 32),
@@ -758,6 +759,7 @@ test "--check faults no aliases, functions, constants or variables outside the r
     section(5, ".work", 0x2000_0200, 16),
     section(6, ".ccm_a", 0x1000_0000, 16),
     section(7, ".ccm_b", 0x1000_0000, 16),
+    thread_local(8, ".tbss", 0x2000_0000, 8),
   ]
   symbols = [
     symbol("buf.0", 0x2000_0020, 64, 1),
@@ -770,6 +772,7 @@ test "--check faults no aliases, functions, constants or variables outside the r
     symbol("sums", 0x2000_0200, 16, 5),
     symbol("left", 0x1000_0000, 16, 6),
     symbol("right", 0x1000_0000, 16, 7),
+    symbol("state", 0x2000_0000, 8, 8),
   ]
   lines = small_ram + "buffer buf.0 align 32 live a\nreserve stack 0x20000300 256"
   expect run_on(elf_file(Firmware { ..radio(), sections, symbols }), lines, "--check") == 0
@@ -794,6 +797,53 @@ test "--check faults a reservation in a block's hole, but not one that touches t
   expect run_on(elf_file(firmware), small_ram + lines, "--check") == 1
   expect Stdout.out
     == "Fault: RAM's block is on the reservation mailbox.\nThe firmware isn't safe.\n"
+}
+
+test "--check faults just the thread-local variable that's on a reservation" {
+  sections = [
+    section(1, ".bss", 0x2000_0000, 64),
+    thread_local(2, ".tdata", 0x2000_0300, 8),
+    thread_local(3, ".tbss", 0x2000_0308, 72),
+  ]
+  symbols = [
+    symbol("rx", 0x2000_0000, 64, 1),
+    symbol("seed", 0x2000_0300, 8, 2),
+    symbol("last_error", 0x2000_0308, 8, 3),
+    symbol("state", 0x2000_0310, 64, 3),
+  ]
+  lines = small_ram + "buffer rx align 32 live a\nreserve stack 0x20000310 240"
+  expect run_on(elf_file(Firmware { ..radio(), sections, symbols }), lines, "--check") == 1
+  expect Stdout.out == "Fault: state is on the reservation stack.\nThe firmware isn't safe.\n"
+}
+
+test "a reservation lists thread-local variables among its symbols, then blocks, and clashes come last" {
+  symbols = [
+    symbol("rx", 0x2000_0100, 64, 1),
+    symbol("crash", 0x2000_0150, 16, 2),
+    symbol("ticks", 0x2000_0140, 8, 3),
+    symbol("queue", 0x2000_0000, 16, 4),
+    symbol("boot_args", 0x2000_000c, 8, 5),
+    symbol("state", 0x2000_0148, 8, 6),
+  ]
+  marks = [
+    symbol("__overlay_RAM_start", 0x2000_0100, 0, 1),
+    symbol("__overlay_RAM_end", 0x2000_0140, 0, 1),
+  ]
+  var firmware = in_bss(symbols.map(one => (one.address, one.size)), symbols[..] + marks)
+  firmware.sections[5].is_thread_local = true
+  lines = "buffer rx align 32 live a\nreserve heap 0x2000013f 64\nreserve vectors 0x20000000 4"
+  expect run_on(elf_file(firmware), small_ram + lines, "--check") == 1
+  expect Stdout.out == """
+    Fault: rx is on fixed bytes, from 0x2000013f.
+    Fault: ticks is on the reservation heap.
+    Fault: state is on the reservation heap.
+    Fault: crash is on the reservation heap.
+    Fault: RAM's block is on the reservation heap.
+    Fault: queue is on the reservation vectors.
+    Fault: boot_args shares bytes with queue, and neither is described.
+    The firmware isn't safe.
+
+    """
 }
 
 table NotBuilt | line: Str                   | message: Str {
