@@ -53,4 +53,5 @@
 - `--script` writes FILE whole or not at all, before it prints. If it can't, or if FILE is one of the two inputs, it prints no report and exits with 3.
 - `--check` refuses what a plain run refuses. That includes a buffer with no `in` that lies in no one region, and a `padding` line that a variable has moved onto.
 - For `--check`, a symbol with no size overlaps nothing, and a buffer on a reservation is on fixed bytes.
+- If the ELF file doesn't show what the thread-local variables' offsets count from, `--check` gives each the whole of its section.
 - An alignment is printed with commas, like every other figure.

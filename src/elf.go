@@ -29,7 +29,7 @@ func Read(file []byte) (firmware Firmware, err error) {
 	if err := checkHeaders(parsed); err != nil {
 		return Firmware{}, explain(err)
 	}
-	symbols, err := symbolsWithAddresses(parsed)
+	symbols, threadLocals, err := readSymbols(parsed)
 	if err != nil {
 		return Firmware{}, explain(err)
 	}
@@ -38,11 +38,12 @@ func Read(file []byte) (firmware Firmware, err error) {
 	}
 	inMemory := findMemory(parsed, symbols)
 	return Firmware{
-		IsLinked:   parsed.Type == elf.ET_EXEC || parsed.Type == elf.ET_DYN,
-		Is32Bit:    parsed.Class == elf.ELFCLASS32,
-		Sections:   sectionsInMemory(parsed, inMemory),
-		Symbols:    symbolsInMemory(symbols, inMemory),
-		LoadImages: loadImages(parsed),
+		IsLinked:     parsed.Type == elf.ET_EXEC || parsed.Type == elf.ET_DYN,
+		Is32Bit:      parsed.Class == elf.ELFCLASS32,
+		Sections:     sectionsInMemory(parsed, inMemory),
+		Symbols:      symbolsInMemory(symbols, inMemory),
+		LoadImages:   loadImages(parsed),
+		ThreadLocals: placeThreadLocals(parsed, symbolsInMemory(threadLocals, inMemory)),
 	}, nil
 }
 
@@ -124,17 +125,18 @@ func symbolsInMemory(symbols []Symbol, inMemory []bool) []Symbol {
 	})
 }
 
-func symbolsWithAddresses(file *elf.File) (symbols []Symbol, err error) {
+// A thread-local variable's Address is still an offset here.
+func readSymbols(file *elf.File) (symbols, threadLocals []Symbol, err error) {
 	all, err := file.Symbols()
 	if err != nil {
-		return nil, err
+		return nil, nil, err
 	}
 	for _, symbol := range all {
-		// This leaves out thread-local variables, whose values aren't addresses.
 		kind := elf.ST_TYPE(symbol.Info)
 		isData := kind == elf.STT_OBJECT || kind == elf.STT_NOTYPE || kind == elf.STT_COMMON
 		isFunction := kind == elf.STT_FUNC
-		if !(isData || isFunction) || symbol.Section == elf.SHN_UNDEF {
+		isThreadLocal := kind == elf.STT_TLS
+		if !(isData || isFunction || isThreadLocal) || symbol.Section == elf.SHN_UNDEF {
 			continue
 		}
 
@@ -148,19 +150,61 @@ func symbolsWithAddresses(file *elf.File) (symbols []Symbol, err error) {
 		if symbol.Section < elf.SHN_LORESERVE {
 			index := uint32(symbol.Section)
 			if int(index) >= len(file.Sections) {
-				return nil, fmt.Errorf("the section of %q doesn't exist", symbol.Name)
+				return nil, nil, fmt.Errorf("the section of %q doesn't exist", symbol.Name)
 			}
 			section = &index
 		}
-		symbols = append(symbols, Symbol{
+		read := Symbol{
 			Name:       asText(symbol.Name),
 			Address:    address,
 			Size:       symbol.Size,
 			Section:    section,
 			IsFunction: isFunction,
-		})
+		}
+		if !isThreadLocal {
+			symbols = append(symbols, read)
+		} else if section != nil && symbol.Size > 0 {
+			threadLocals = append(threadLocals, read)
+		}
 	}
-	return symbols, nil
+	return symbols, threadLocals, nil
+}
+
+// Turns the variables' offsets into addresses. They count from the first thread-local section that
+// had any input, which neither the sections nor the TLS segment always show. So this takes the first
+// that puts each variable inside its own section.
+func placeThreadLocals(file *elf.File, variables []Symbol) []Symbol {
+	for _, first := range file.Sections {
+		if first.Flags&elf.SHF_TLS != 0 {
+			if placed, ok := countFrom(file, first.Addr, variables); ok {
+				return placed
+			}
+		}
+	}
+
+	// ld has dropped that section, since it was empty, so a variable may be anywhere in its own.
+	for index, variable := range variables {
+		home := file.Sections[*variable.Section]
+		variables[index].Address, variables[index].Size = home.Addr, home.Size
+	}
+	return variables
+}
+
+func countFrom(file *elf.File, base uint64, variables []Symbol) (placed []Symbol, ok bool) {
+	for _, variable := range variables {
+		// An offset wraps around if its section lies below the first.
+		variable.Address += base
+		if file.Class == elf.ELFCLASS32 {
+			variable.Address = uint64(uint32(variable.Address))
+		}
+		home := file.Sections[*variable.Section]
+		if variable.Address < home.Addr || variable.Size > home.Size ||
+			variable.Address-home.Addr > home.Size-variable.Size {
+			return nil, false
+		}
+		placed = append(placed, variable)
+	}
+	return placed, true
 }
 
 func loadImages(file *elf.File) (images []LoadImage) {

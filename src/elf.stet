@@ -11,7 +11,7 @@ pub data Section {
   size: u64,
   is_writable: Bool,
   has_contents: Bool,  // The file gives its bytes, as it does for .data and doesn't for .bss.
-  is_thread_local: Bool = false,  // Its variables have no addresses, so no Symbol stands for them.
+  is_thread_local: Bool = false,
 }
 
 // A variable, a function or a label. One with an absolute address has no section.
@@ -26,6 +26,8 @@ pub data Firmware {
   sections: List<Section>,
   symbols: List<Symbol>,
   load_images: List<LoadImage>,
+  // These aren't in `symbols`. Each has its bytes in its section.
+  thread_locals: List<Symbol> = [],
 }
 
 pub port Elf {

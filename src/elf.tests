@@ -1,5 +1,5 @@
 // These tests call the real Go code, in its sandbox.
-import ./elf_files { Binding, Flavor, elf_file, radio, section, symbol }
+import ./elf_files { Binding, Flavor, elf_file, radio, section, symbol, thread_local }
 
 test "a file of either width and byte order reads back, whether or not its symbols are global" {
   var firmware = radio()
@@ -68,6 +68,17 @@ test "a symbol is read only if its value is the address of something" {
   firmware = Firmware { ..radio(), symbols: [symbol("a", 0x2000, 4, 2)] }
   expect read_patched(firmware, first_symbol_kind_at, info).symbols
     == if kind.is_read { firmware.symbols } else { [] }
+}
+
+test "thread-local variables are read apart from the symbols, with their addresses" {
+  sections = [
+    thread_local(1, ".tdata", 0x3000, 8),
+    thread_local(2, ".tbss", each(0, 0x3008, 0xffff_fff0), 16),
+  ]
+  symbols = [symbol("seed", 0x3004, 4, 1), symbol("state", sections[1].address + 4, 12, 2)]
+  file = elf_file(Firmware { ..radio(), sections, symbols }, each(Flavor.all), each(Binding.all))
+  firmware = Elf.read(file)
+  expect firmware.symbols.is_empty() and firmware.thread_locals == symbols
 }
 
 test "a load image is the stored bytes of a segment that runs elsewhere" {

@@ -16,8 +16,7 @@ pub type Fault =
   | block_on_reservation(region: Text, reservation: Text)
   | undescribed_clash(variable: Text, earlier: Text)
 
-// No buffer has a fault, no undescribed symbol or block is on a reservation, and no two undescribed
-// variables clash.
+// No buffer has a fault, nothing else is on a reservation, and no two undescribed variables clash.
 pub spec fn is_safe(found: Survey) -> Bool {
   are_buffers_safe(found, found.located.size)
     and every reservation in found.note.reservations { is_left_alone(reservation.span, found) }
@@ -25,7 +24,9 @@ pub spec fn is_safe(found: Survey) -> Bool {
 }
 
 spec fn is_left_alone(span: Span, found: Survey) -> Bool {
-  found.has_only_buffers_in(span) and has_no_block_in(found, span)
+  found.has_only_buffers_in(span)
+    and has_no_block_in(found, span)
+    and every variable in found.firmware.thread_locals { not variable.span().overlaps(span) }
 }
 
 // Startup code zeroes every byte of a block, whether or not a buffer has it.
@@ -145,7 +146,8 @@ fn clash(one: Located, earlier: Located, modes: [Text]) -> Fault? {
 fn trespassers(reservation: Reservation, found: Survey) -> List<Fault> {
   claim result.is_empty() == is_left_alone(reservation.span, found)
 
-  symbols = in_order(found.undescribed_in(reservation.span))
+  thread_locals = found.firmware.thread_locals.filter(one => one.span().overlaps(reservation.span))
+  symbols = in_order(found.undescribed_in(reservation.span) + thread_locals)
   regions = regions_with_blocks_in(found, reservation.span)
   symbols.map(symbol => Fault.on_reservation(symbol.name, reservation.name))
     + regions.map(region => Fault.block_on_reservation(region.name, reservation.name))

@@ -39,7 +39,7 @@ END
 expect_bytes() {
   while read -r name address size; do
     for at in $(seq $((address)) $((address + size - 1))); do
-      echo "Fault: $name is on the reservation at$at."
+      if grep -q "at$at " note; then echo "Fault: $name is on the reservation at$at."; fi
     done
   done | sort > expected
   grep -q state expected
