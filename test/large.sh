@@ -71,3 +71,12 @@ ld -e 0 -T apart.ld apart.o -o relinked.elf
 "$PROGRAM" --script again.ld relinked.elf unclaimed.note > again
 block_size() { sed -n 's/^RAM: a block of \([0-9,]*\) .*/\1/p' "$1" | tr -d ,; }
 test "$(block_size again)" -le "$(block_size out)"
+
+# Out of the note, most of the buffers clash. The lowest can't, and nor can any other variable.
+grep -v '^buffer' fits.note > undescribed.note
+code=0
+"$PROGRAM" --check relinked.elf undescribed.note > out || code=$?
+test "$code" = 1
+clashes=$(grep -c 'neither is described' out)
+test "$clashes" -gt 1500
+test "$clashes" -lt 3000
