@@ -2,7 +2,6 @@
 
 ## Open questions
 - Rule 13 has one known gap. If my linker script sends every object's plain `.bss` section somewhere other than .bss, after the INCLUDE, ld still drops an empty .bss, and the link doesn't fail. The script could only tell by naming the symbol. Should the note name it?
-- With `--only`, a buffer that lies in the region but goes in another stays where it is, so rule 1 keeps the plan off it. Its bytes count as fixed in every mode, so the region can miss where a plain run fits. Should a buffer that's never live with it be allowed to share them?
 
 ## Rules that must always hold
 1. Two buffers that can be live together never share a byte.
@@ -14,9 +13,7 @@
 7. No buffer lands on a byte unless a described buffer had it, or my note calls it padding or free. With `--script` the linker picks the bytes, and a block is never larger than those bytes and the holes of an earlier block together.
 8. A `free` line never frees a byte that's in a section, a variable, a load image or a reservation.
 9. A 32-bit firmware never gets a buffer with a byte above 0xffffffff.
-10. In a firmware that links with the script, every buffer is aligned, and shares no byte with an undescribed variable or a buffer that can be live with it. That has just two limits, which are left to `--check`:
-    - Once two sections start at the same address, ld can miss a section other than .bss that my own script pins on a block.
-    - ld can't tell a buffer from two variables of its name, added since the plan, whose sizes add up to its own.
+10. A firmware is sound once it links with the script and passes `--check`: every buffer is aligned, and shares no byte with an undescribed variable or a buffer that can be live with it. The link alone doesn't promise that.
 11. `--check` exits with 0 exactly when none of its faults exists.
 12. With `--only`, no address is proposed for a buffer that goes in another region. It stays where it is, and no buffer lands on it.
 13. In a firmware that links with the script, a symbol that follows .bss marks where .bss ends, in .bss's region, even if .bss is empty.
@@ -29,7 +26,7 @@
 - Of two variables with one name and address, one has to be renamed before either can be described.
 - Without `--script`, "over" is how much longer the region's largest free span would have to be, even if a smaller span would need less. It can exceed a mode's shortfall, since a buffer can't be split around fixed bytes.
 - If any region that's planned has no fit, only such regions are reported.
-- With `--only`, a buffer that's waiting to leave the region is listed among the fixed spans by its name, and stays fixed even under a `padding` line. The warnings still treat it as a described buffer.
+- With `--only`, a buffer that's waiting to leave the region is listed among the fixed spans by its name, and stays fixed in every mode, even under a `padding` line. The warnings still treat it as a described buffer.
 - If `--only` is given twice, the last one counts.
 - Without `--script`, the saving isn't always the largest possible, even for two buffers. Each buffer gets the lowest address that suits it in the first free span with room, and of the orders tried, one that occupies the fewest bytes is kept. The search doesn't try to leave buffers where they were.
 - The bytes saved are the buffers' sizes less the bytes that they occupy, even if the firmware already shares some. With `--script`, the holes in a block count as occupied, and a loss in one region is set against a gain in another.
