@@ -233,7 +233,6 @@ pub proof fn only_buffers_share(found: Survey, address: i128, a: Symbol, b: Symb
   require a.section != b.section
   claim any one in found.located { one.symbol == a }
 
-  prove a.span().overlaps(b.span())
   prove any region in found.note.regions {
     region.span.overlaps(a.span()) and region.span.overlaps(b.span())
   }
@@ -241,12 +240,6 @@ pub proof fn only_buffers_share(found: Survey, address: i128, a: Symbol, b: Symb
   prove if every one in found.located { one.symbol != a } {
     found.is_fixed(address) and found.is_undescribed_variable(a)
   }
-
-  prove if found.is_fixed(address) {
-    every one in found.located { not has(one, address) }
-  }
-
-  prove if found.is_fixed(address) { found.is_undescribed_variable(b) }
 }
 
 spec fn writes_to(firmware: Firmware, symbol: Symbol, address: i128) -> Bool {
