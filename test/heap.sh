@@ -119,10 +119,27 @@ for input in bare.o firmware.a; do
   expect_end 20000044
 done
 
+# Nor does anything if the script sends the plain .bss sections elsewhere, wherever it does so.
+named='.bss (NOLOAD) : { *(.bss.*) } > RAM'
+for other in '.zero : { *(.bss) } > CCM' '.zero : { firmware.o(.bss) } > RAM' '/DISCARD/ : { *(.bss) }'; do
+  for side in before between after; do
+    case $side in
+      before) plan "$other" "$named" ;;
+      between) plan '' "$other $named" ;;
+      after) plan '' "$named $other" ;;
+    esac
+    expect_no_link '.bss is empty, and ld may drop it' firmware.o
+    test "$(wc -l < err)" = 1 || fail "there's more than that complaint: $(cat err)"
+    link firmware.o ticks.o || fail "$(cat err)"
+    test "$(address_of ticks)" = 20000040 || fail "ticks is at $(address_of ticks)"
+  done
+done
+
 # --gc-sections still drops the unused variables of a library that has no -fdata-sections.
 echo 'char unused[64];' > library.c
 cc -m32 -c library.c
 ar rc library.a library.o
+plan '' "$bss"
 link --gc-sections firmware.o --whole-archive library.a || fail "$(cat err)"
 expect_end 20000040
 
