@@ -1,7 +1,7 @@
 # Notes
 
 ## Open questions
-- Rule 13 has one known gap. If my linker script sends every object's plain `.bss` section somewhere other than .bss, after the INCLUDE, ld still drops an empty .bss, and the link doesn't fail. The script could only tell by naming the symbol. Should the note name it?
+- Rule 13 has one known gap. If my linker script sends every object's plain `.bss` section somewhere other than .bss, ld drops an empty .bss. The link then has to fail, but it doesn't if that's done after the INCLUDE, and my script also uses `ADDR(.bss)` or `LOADADDR(.bss)`, or gives .bss an archive's empty section. The script could only tell by naming the symbol. Should the note name it?
 
 ## Rules that must always hold
 1. Two buffers that can be live together never share a byte.
@@ -46,6 +46,7 @@
 - `--script` refuses an odd name for any region, even one that has no buffers.
 - The link has to fail if a buffer would be outside the note's region, if a buffer or a block would be on a reservation, or if .bss would be on a block. So a `reserve` line for a heap that follows .bss has to be moved before a block can grow into it.
 - The script can't see whether a symbol follows .bss. So the link fails for an empty .bss that it can't keep, or that starts in a block or in the alignment gap before one, even if no symbol would suffer.
+- A firmware that's linked with the script has a local symbol `.startof..bss`, which a report may list like any other with no size.
 - `--script` counts functions and symbols with no size as a buffer's namesakes, and the script's own symbols too, but not thread-local variables.
 - `--script` writes FILE whole or not at all, before it prints. If it can't, or if FILE is one of the two inputs, it prints no report and exits with 3.
 - `--check` refuses what a plain run refuses. That includes a buffer with no `in` that lies in no one region, and a `padding` line that a variable has moved onto.

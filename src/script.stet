@@ -21,18 +21,24 @@ const heading = """
 // This symbol keeps the location counter, which a block in another region mustn't carry off.
 const saved_dot = "__overlay_dot"
 
+// ld defines this symbol. It stands in for ADDR(.bss), which would have ld make .bss even if
+// nothing goes there, and so defeat keep_bss's test.
+const bss_symbol = ".startof..bss"
+const bss_start = "ABSOLUTE(\"{bss_symbol}\")"
+
 // The blocks may take all of .bss. ld would then drop it without moving the location counter there,
 // and a following `_end = .;` would mark the end of whichever section came before.
 //
 // But ld keeps an empty section if KEEP names one of its inputs, and GNU as gives each object a
 // plain .bss, which -fdata-sections leaves empty. This names those, outside archives, without
 // taking them: they're writable, so ONLY_IF_RO has ld use the second .overlay_keep, whose ALIGNOF
-// is 0. If there are none, ld uses the first, and only a variable can keep .bss.
+// is 0. If there are none, ld uses the first, and only a variable can keep .bss. The same goes if
+// they're sent to another section. ld then never makes .bss, so its ALIGNOF is 0.
 const keep_bss = """
 
   .overlay_keep : ONLY_IF_RO \{
     KEEP(:*(.bss))
-    ASSERT(SIZEOF(.bss) != 0 || ALIGNOF(.overlay_keep) == 0,
+    ASSERT(SIZEOF(.bss) != 0 || (ALIGNOF(.overlay_keep) == 0 && ALIGNOF(.bss) != 0),
       "overlay: .bss is empty, and ld may drop it and misplace a symbol after it, such as _end. Leave a variable in .bss.");
   }
   .overlay_keep : \{ }
@@ -71,7 +77,7 @@ pub fn check(found: Survey) {
 
   by_name = found.firmware.symbols.group_by(symbol => symbol.name)
   own_symbols =
-    regions.flat_map(region => [start_symbol(region), end_symbol(region), copy saved_dot])
+    regions.flat_map(region => [start_symbol(region), end_symbol(region)]) + [saved_dot, bss_symbol]
   for at, entry in found.note.entries {
     if is_numbered(entry.name) {
       fail entry.mistake("the compiler may renumber {entry.name}, so move it out of its function")
@@ -143,23 +149,29 @@ fn block_text(block: Block, reservations: [Reservation]) -> Text {
 
 // A .bss that's told to start where .data ends can start together with the block, which ld allows.
 fn bss_assertion(region: Region) -> Text {
-  (first, size) = ("ABSOLUTE(ADDR(.bss))", "SIZEOF(.bss)")
+  (first, size) = (bss_start, "SIZEOF(.bss)")
   is_below = "{first} + {size} <= ABSOLUTE({start_symbol(region)})"
   is_above = "{first} >= ABSOLUTE({end_symbol(region)})"
   fault = ".bss is on {region.name}'s block. Let the linker pick its address"
-  "\n" + assertion("{size} == 0 || {is_below} || {is_above}", fault)
+  "\n" + assertion(if_bss_is_made(region, "{size} == 0 || {is_below} || {is_above}"), fault)
 }
 
 // If such a .bss is empty, it's the heap after it that would be on the block.
 fn empty_bss_assertion(region: Region, alignment: Alignment) -> Text {
-  (heap, start) = ("ABSOLUTE(ADDR(.bss))", "ABSOLUTE({start_symbol(region)})")
+  (heap, start) = (bss_start, "ABSOLUTE({start_symbol(region)})")
   is_below = "ALIGN({heap}, {alignment}) < {start}"
   is_above = "{heap} >= ABSOLUTE({end_symbol(region)})"
   fault = ".bss is empty, and what follows it would be on {region.name}'s block"
   assertion(
-    "SIZEOF(.bss) != 0 || {is_below} || {is_above}",
+    if_bss_is_made(region, "SIZEOF(.bss) != 0 || {is_below} || {is_above}"),
     "{fault}. Let the linker pick its address",
   )
+}
+
+// Without a .bss there's no bss_symbol, and keep_bss gives the reason. But ld only defines that
+// symbol if it has met it in an early pass, when no section is made yet and the block has no size.
+fn if_bss_is_made(region: Region, rule: Str) -> Text {
+  "SIZEOF({block_prefix}{region.name}) != 0 && ALIGNOF(.bss) == 0 ? 1 :\n  {rule}"
 }
 
 fn assertion(rule: Str, fault: Str) -> Text { "ASSERT({rule},\n  \"overlay: {fault}.\")\n" }

@@ -22,7 +22,7 @@ test "a buffer's namesake is refused, wherever and whatever it is" {
 }
 
 test "a buffer can't be named like one of the script's symbols" {
-  name = each("__overlay_RAM_start", "__overlay_RAM_end", "__overlay_dot")
+  name = each("__overlay_RAM_start", "__overlay_RAM_end", "__overlay_dot", ".startof..bss")
   expect refusal([], "new {name} size 4 align 4")
     == "another symbol is named {name} too, so rename one of them"
 }
