@@ -1,23 +1,15 @@
 # Notes
 
-## Open questions
-- Rule 13 has one known gap. If my linker script sends every object's plain `.bss` section somewhere other than .bss, ld drops an empty .bss. The link then has to fail, but it doesn't if that's done after the INCLUDE, and my script also uses `ADDR(.bss)` or `LOADADDR(.bss)`, or gives .bss an archive's empty section. The script could only tell by naming the symbol. Should the note name it?
-
 ## Rules that must always hold
 1. Two buffers that can be live together never share a byte.
-2. Whatever I haven't described is live always: it stays where it is, and no buffer lands on it. With `--script`, the linker may move undescribed variables.
-3. Every buffer gets an address that is aligned as I asked, and lies wholly inside its region. With `--only`, that's every buffer that goes in that region.
+2. Whatever I haven't described is live always, and stays where it is. No buffer lands on a byte unless a described buffer had it, or my note calls it padding or free, and a `free` line never frees a byte of a section, a variable, a load image or a reservation. With `--script` the linker picks the bytes and may move undescribed variables, but a block is never larger than those usable bytes and the holes of an earlier block together.
+3. Every buffer gets an address that is aligned as I asked, and lies wholly inside its region. In a 32-bit firmware, none of its bytes is above 0xffffffff. With `--only`, a buffer that goes in another region gets no address. It stays where it is, and no buffer lands on it.
 4. If there's no fit, I get no addresses to use. I'm told how far over the best plan is, and which mode needs the most memory. With `--only`, just that region has to fit. The file of `--script` isn't touched.
 5. The bytes that it says I save are really saved.
 6. A damaged ELF file, or a note that doesn't match it, is refused and never guessed at. But an ELF file has no checksum, so damage that leaves a well-formed file, such as a changed size, is read as it stands.
-7. No buffer lands on a byte unless a described buffer had it, or my note calls it padding or free. With `--script` the linker picks the bytes, and a block is never larger than those bytes and the holes of an earlier block together.
-8. A `free` line never frees a byte that's in a section, a variable, a load image or a reservation.
-9. A 32-bit firmware never gets a buffer with a byte above 0xffffffff.
-10. A firmware is sound once it links with the script and passes `--check`: every buffer is aligned, and shares no byte with an undescribed variable or a buffer that can be live with it. The link alone doesn't promise that.
-11. `--check` exits with 0 exactly when none of its faults exists.
-12. With `--only`, no address is proposed for a buffer that goes in another region. It stays where it is, and no buffer lands on it.
-13. In a firmware that links with the script, a symbol that follows .bss marks where .bss ends, in .bss's region, even if .bss is empty.
-14. In a firmware that links with the script, no byte of a block is on a reservation.
+7. `--check` exits with 0 exactly when none of its faults exists.
+8. In a firmware that links with the script, no byte of a block is on a reservation. The firmware is sound only once it also passes `--check`: then every buffer is aligned, and shares no byte with an undescribed variable or a buffer that can be live with it.
+9. In a firmware that links with the script, a symbol that follows .bss marks where .bss ends, in .bss's region, even if .bss is empty. The one exception is an empty .bss in a linker script that, after the INCLUDE, sends every object's plain `.bss` section elsewhere, and also uses the address of .bss or gives it an archive's empty section.
 
 ## Other rules
 - The firmware is in one mode at a time. A buffer whose contents outlast a change of mode has to list both modes, and two jobs that can run side by side need a mode of their own.
