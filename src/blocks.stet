@@ -1,10 +1,10 @@
 // Gathers each region's buffers into one block, whose address the linker picks, for --script.
-import ./elf { Firmware }
 import ./plan { Plan }
 import ./problem { Alignment, Buffer, Problem, Region }
 import ./search
 import ./spans { Span, covers }
 import ./survey { Survey }
+import ./relink { linked_block }
 
 // What a region's block would take. The problem's fixed bytes only count here, since they may move.
 pub data Estimate { problem: Problem, size: i128, alignment: Alignment }
@@ -57,10 +57,6 @@ spec fn is_old_hole(found: Survey, region: Region, address: i128) -> Bool {
     and found.is_fixed_unclaimed(region, address)
 }
 
-// These two symbols mark a region's block in the linked firmware.
-pub fn start_symbol(region: Region) -> Text { "__overlay_{region.name}_start" }
-pub fn end_symbol(region: Region) -> Text { "__overlay_{region.name}_end" }
-
 // Returns the unclaimed bytes in the block of an earlier link, which would otherwise be fixed.
 pub fn old_holes(found: Survey, region: Region) -> List<Span> {
   claim every address: i128 {
@@ -69,25 +65,6 @@ pub fn old_holes(found: Survey, region: Region) -> List<Span> {
 
   block = linked_block(found.firmware, region) else return []
   spans.uncovered(block, spans.uncovered(block, found.fixed_unclaimed_in(region)))
-}
-
-// Returns the region's block, in a firmware that was linked with the script.
-pub fn linked_block(firmware: Firmware, region: Region) -> Span? {
-  start = try address_of(firmware, start_symbol(region))
-  end = try address_of(firmware, end_symbol(region))
-
-  // The address after a 32-bit chip's last byte is written as 0.
-  top = i128(1) << 32
-  if firmware.is_32_bit and region.span.end == top and end == 0 and region.span.has(start) {
-    return Span { start, end: top }
-  }
-
-  if start <= end { Span { start, end } } else { none }
-}
-
-fn address_of(firmware: Firmware, name: Str) -> u64? {
-  [symbol] = firmware.symbols.filter(one => one.name == name) else return none
-  symbol.address
 }
 
 pub fn gather(found: Survey) -> Verdict {

@@ -1,11 +1,11 @@
 // Judges a firmware's addresses as they are, for --check.
-import ./blocks { linked_block }
 import ./elf { Firmware, Symbol }
 import ./figures
 import ./note { Note, Reservation }
 import ./problem { Alignment, Region }
 import ./spans { Span }
 import ./survey { Located, Survey }
+import ./relink { linked_block }
 
 pub type Fault =
   | misaligned(buffer: Text, alignment: Alignment)

@@ -13,6 +13,7 @@ import ./problem { Region }
 import ./report
 import ./script
 import ./survey { Survey }
+import ./relink
 
 // Plans which of a firmware's buffers can share memory.
 data Options {
@@ -36,7 +37,7 @@ type NotSaved { message: Text }
 fn read_firmware(file: cli.File) -> Firmware {
   contents = io.read(file.path()) catch e { fail BadInput { message: e.unquoted() } }
   firmware = Elf.read(contents) catch e { fail BadInput { message: "{file}: {e.message}" } }
-  script.read_back(firmware)
+  relink.read_back(firmware)
 }
 
 fn read_survey(options: Options) -> Survey {

@@ -5,12 +5,13 @@
 // ordinary sections, ld would reject the overlaps, unless two happened to start together. And if
 // two did, it would stop checking any section for overlaps, even one that's pinned on top of the
 // block.
-import ./blocks { Block, end_symbol, start_symbol }
-import ./elf { Firmware, Section, Symbol }
+import ./blocks { Block }
+import ./elf { Symbol }
 import ./note { Entry, Mistake, Reservation }
 import ./problem { Alignment, Buffer, Region }
 import ./spans { Span, address_text }
 import ./survey { Survey }
+import ./relink { block_section, buffer_section, end_symbol, start_symbol }
 
 const heading = """
   /* Written by overlay --script. Compile with -fdata-sections, and INCLUDE this in SECTIONS, ahead
@@ -44,29 +45,6 @@ const keep_bss = """
   .overlay_keep : \{ }
 
   """
-
-const block_prefix = ".overlay_block."
-const buffer_prefix = ".overlay_buffer."
-
-// Gives the script's sections their meaning, in a firmware that was linked with it. A block's
-// section holds nothing, so it claims no bytes. A buffer's has no contents, though ld fills it with
-// zeros.
-pub fn read_back(firmware: Firmware) -> Firmware {
-  sections = firmware.sections.filter(section => not is_block(section, firmware)).map(section => {
-    Section {
-      ..section,
-      has_contents: section.has_contents and not section.name.starts_with(buffer_prefix),
-    }
-  })
-
-  Firmware { ..firmware, sections }
-}
-
-fn is_block(section: Section, firmware: Firmware) -> Bool {
-  section.name.starts_with(block_prefix)
-    and not section.has_contents
-    and not firmware.symbols.any(symbol => symbol.section == section.index and symbol.size > 0)
-}
 
 // Refuses what the script couldn't name, or couldn't move without harm.
 pub fn check(found: Survey) {
@@ -127,7 +105,7 @@ fn block_text(block: Block, reservations: [Reservation]) -> Text {
   var lines = """
 
     {saved_dot} = ABSOLUTE(.);
-    {block_prefix}{region.name} (NOLOAD) : ALIGN({block.estimate.alignment}) \{
+    {block_section(region)} (NOLOAD) : ALIGN({block.estimate.alignment}) \{
       {start} = .;
       . += {block.estimate.size};
       {end} = .;
@@ -171,7 +149,7 @@ fn empty_bss_assertion(region: Region, alignment: Alignment) -> Text {
 // Without a .bss there's no bss_symbol, and keep_bss gives the reason. But ld only defines that
 // symbol if it has met it in an early pass, when no section is made yet and the block has no size.
 fn if_bss_is_made(region: Region, rule: Str) -> Text {
-  "SIZEOF({block_prefix}{region.name}) != 0 && ALIGNOF(.bss) == 0 ? 1 :\n  {rule}"
+  "SIZEOF({block_section(region)}) != 0 && ALIGNOF(.bss) == 0 ? 1 :\n  {rule}"
 }
 
 fn assertion(rule: Str, fault: Str) -> Text { "ASSERT({rule},\n  \"overlay: {fault}.\")\n" }
@@ -181,7 +159,7 @@ fn assertions(subject: Str, rules: [(Text, Text)]) -> Text {
 }
 
 fn buffer_text(buffer: Buffer, offset: u64, region: Region, reserved: [Span]) -> Text {
-  (name, section) = (buffer.name, "{buffer_prefix}{buffer.name}")
+  (name, section) = (buffer.name, buffer_section(buffer.name))
   address = "ABSOLUTE({start_symbol(region)}) + {offset}"
 
   // Some targets keep small or large variables apart. No code may use a new buffer yet, so it's

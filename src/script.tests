@@ -1,4 +1,5 @@
-import ./elf_files { radio, section, symbol }
+import ./elf { Firmware }
+import ./elf_files { radio, symbol }
 
 fn refusal(extra: [Symbol], lines: Str) -> Text? {
   firmware = Firmware { ..radio(), symbols: radio().symbols + extra }
@@ -70,18 +71,4 @@ test "a numbered static gets that advice even if it has a namesake, or a long nu
   name = each("buf.0", "buf.123456789012345678901234567890")
   twins = [symbol(name, 0x2f00, 4, 3), symbol(name, 0x2f04, 4, 3)]
   expect refusal(twins, "buffer {name}@0x2f00 align 4") == renumbering(name)
-}
-
-test "only a block's section that holds nothing is left out of a relinked firmware" {
-  block = Section { ..section(4, ".overlay_block.RAM", 0x3000, 8), has_contents: each(true, false) }
-  inside = symbol("inside", 0x3000, each(0, 1), 4)
-  firmware = Firmware {
-    ..radio(),
-    sections: radio().sections + [block],
-    symbols: radio().symbols + [inside],
-  }
-
-  is_left_out = not block.has_contents and inside.size == 0
-  expect read_back(firmware)
-    == if is_left_out { Firmware { ..firmware, sections: radio().sections } } else { firmware }
 }
