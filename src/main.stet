@@ -12,6 +12,7 @@ import ./note { Mistake, Note }
 import ./problem { Region }
 import ./report
 import ./script
+import ./script_refusals
 import ./survey { Survey }
 import ./relink
 
@@ -52,7 +53,7 @@ fn read_survey(options: Options) -> Survey {
 fn survey_for(options: Options, firmware: Firmware, wanted: Note) -> Survey {
   if options.check { return faults.survey_as_built(firmware, wanted) }
   found = Survey(firmware, wanted)
-  if options.script is not none { script.check(found) }
+  if options.script is not none { script_refusals.check(found) }
   found
 }
 
