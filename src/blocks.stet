@@ -38,58 +38,58 @@ spec fn room_in(problem: Problem) -> Int {
 
 // The problem has just its region's buffers, and of the fixed bytes it leaves out only unclaimed
 // ones.
-spec fn is_problem_of(found: Survey, problem: Problem) -> Bool {
-  found.note.regions.has(problem.region)
-    and (every one in found.located {
+spec fn is_problem_of(survey: Survey, problem: Problem) -> Bool {
+  survey.note.regions.has(problem.region)
+    and (every one in survey.located {
       problem.buffers.has(one.buffer) == (one.region == problem.region)
     })
     and every address: i128 {
       if problem.region.span.has(address) {
         covers(problem.fixed, address)
-          == (found.is_fixed(address) and not is_old_hole(found, problem.region, address))
+          == (survey.is_fixed(address) and not is_old_hole(survey, problem.region, address))
       }
     }
 }
 
-spec fn is_old_hole(found: Survey, region: Region, address: i128) -> Bool {
-  linked_block(found.firmware, region) is some(block)
+spec fn is_old_hole(survey: Survey, region: Region, address: i128) -> Bool {
+  linked_block(survey.firmware, region) is some(block)
     and block.has(address)
-    and found.is_fixed_unclaimed(region, address)
+    and survey.is_fixed_unclaimed(region, address)
 }
 
 // Returns the unclaimed bytes in the block of an earlier link, which would otherwise be fixed.
-pub fn old_holes(found: Survey, region: Region) -> List<Span> {
+pub fn old_holes(survey: Survey, region: Region) -> List<Span> {
   claim every address: i128 {
-    covers(result, address) == is_old_hole(found, region, address)
+    covers(result, address) == is_old_hole(survey, region, address)
   }
 
-  block = linked_block(found.firmware, region) else return []
-  spans.uncovered(block, spans.uncovered(block, found.fixed_unclaimed_in(region)))
+  block = linked_block(survey.firmware, region) else return []
+  spans.uncovered(block, spans.uncovered(block, survey.fixed_unclaimed_in(region)))
 }
 
-pub fn gather(found: Survey) -> Verdict {
+pub fn gather(survey: Survey) -> Verdict {
   claim if result is :fits(blocks) {
     (every block in blocks {
-      is_sound(block) and is_problem_of(found, block.estimate.problem)
+      is_sound(block) and is_problem_of(survey, block.estimate.problem)
     })
-      and every one in found.located {
+      and every one in survey.located {
         any block in blocks { block.estimate.problem.region == one.region }
       }
   }
 
   claim if result is :no_fit(misses) {
     misses.size > 0 and every miss in misses {
-      is_problem_of(found, miss.problem) and miss.size > room_in(miss.problem)
+      is_problem_of(survey, miss.problem) and miss.size > room_in(miss.problem)
     }
   }
 
-  problems = found.problems().map(problem => without_old_holes(problem, found))
+  problems = survey.problems().map(problem => without_old_holes(problem, survey))
   prove every p, problem in problems {
-    problem.region == found.note.regions[p] and is_problem_of(found, problem)
+    problem.region == survey.note.regions[p] and is_problem_of(survey, problem)
   }
 
-  prove every one in found.located { found.note.regions.has(one.region) }
-  prove every one in found.located {
+  prove every one in survey.located { survey.note.regions.has(one.region) }
+  prove every one in survey.located {
     any problem in problems {
       problem.region == one.region and problem.buffers.has(one.buffer)
     }
@@ -98,14 +98,14 @@ pub fn gather(found: Survey) -> Verdict {
   gather_regions(problems)
 }
 
-fn without_old_holes(problem: Problem, found: Survey) -> Problem {
+fn without_old_holes(problem: Problem, survey: Survey) -> Problem {
   claim result.region == problem.region
-  claim if found.note.regions.has(problem.region)
-      and found.is_problem_in(problem.region, problem, none) {
-    is_problem_of(found, result)
+  claim if survey.note.regions.has(problem.region)
+      and survey.is_problem_in(problem.region, problem, none) {
+    is_problem_of(survey, result)
   }
 
-  free = problem.free_spans() + old_holes(found, problem.region)
+  free = problem.free_spans() + old_holes(survey, problem.region)
   Problem { ..problem, fixed: spans.uncovered(problem.region.span, free) }
 }
 

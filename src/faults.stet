@@ -17,53 +17,53 @@ pub type Fault =
   | undescribed_clash(variable: Text, earlier: Text)
 
 // No buffer has a fault, nothing else is on a reservation, and no two undescribed variables clash.
-pub spec fn is_safe(found: Survey) -> Bool {
-  are_buffers_safe(found, found.located.size)
-    and every reservation in found.note.reservations { is_left_alone(reservation.span, found) }
-    and are_undescribed_apart(found)
+pub spec fn is_safe(survey: Survey) -> Bool {
+  are_buffers_safe(survey, survey.located.size)
+    and every reservation in survey.note.reservations { is_left_alone(reservation.span, survey) }
+    and are_undescribed_apart(survey)
 }
 
-spec fn is_left_alone(span: Span, found: Survey) -> Bool {
-  found.has_only_buffers_in(span)
-    and has_no_block_in(found, span)
-    and every variable in found.firmware.thread_locals { not variable.span().overlaps(span) }
+spec fn is_left_alone(span: Span, survey: Survey) -> Bool {
+  survey.has_only_buffers_in(span)
+    and has_no_block_in(survey, span)
+    and every variable in survey.firmware.thread_locals { not variable.span().overlaps(span) }
 }
 
 // Startup code zeroes every byte of a block, whether or not a buffer has it.
-spec fn has_no_block_in(found: Survey, span: Span) -> Bool {
-  every region in found.note.regions {
-    if linked_block(found.firmware, region) is some(block) {
+spec fn has_no_block_in(survey: Survey, span: Span) -> Bool {
+  every region in survey.note.regions {
+    if linked_block(survey.firmware, region) is some(block) {
       every address: i128 { not (block.has(address) and span.has(address)) }
     }
   }
 }
 
 // Two names for a byte of one section are aliases, and do no harm.
-spec fn are_undescribed_apart(found: Survey) -> Bool {
-  every a in found.firmware.symbols {
-    every b in found.firmware.symbols {
-      if found.is_undescribed_variable(a) and found.is_undescribed_variable(b) {
+spec fn are_undescribed_apart(survey: Survey) -> Bool {
+  every a in survey.firmware.symbols {
+    every b in survey.firmware.symbols {
+      if survey.is_undescribed_variable(a) and survey.is_undescribed_variable(b) {
         a.section == b.section or not a.span().overlaps(b.span())
       }
     }
   }
 }
 
-spec fn are_buffers_safe(found: Survey, count: Int) -> Bool {
-  every i, one in found.located {
+spec fn are_buffers_safe(survey: Survey, count: Int) -> Bool {
+  every i, one in survey.located {
     if i < count {
-      sits_well(one, found)
-        and every j in 0..i { are_apart(one, found.located[j], found.note.modes) }
+      sits_well(one, survey)
+        and every j in 0..i { are_apart(one, survey.located[j], survey.note.modes) }
     }
   }
 }
 
-spec fn sits_well(one: Located, found: Survey) -> Bool {
+spec fn sits_well(one: Located, survey: Survey) -> Bool {
   one.symbol is some(symbol)
     and symbol.address % one.buffer.alignment == 0
     and one.region.span.start <= symbol.address
     and symbol.address + symbol.size <= one.region.span.end
-    and every address: i128 { not (has(one, address) and found.is_fixed(address)) }
+    and every address: i128 { not (has(one, address) and survey.is_fixed(address)) }
 }
 
 spec fn are_apart(a: Located, b: Located, modes: [Text]) -> Bool {
@@ -90,47 +90,49 @@ pub fn survey_as_built(firmware: Firmware, note: Note) -> Survey {
     }
   }
 
-  found = Survey(firmware, note.as_built())
+  survey = Survey(firmware, note.as_built())
   for at, entry in note.entries {
-    size = found.located[at].buffer.size
+    size = survey.located[at].buffer.size
     if entry.source is :new(wanted) and size != wanted {
       sizes = "{figures.bytes(size)} in the ELF file, not {figures.count(wanted)}"
       fail entry.mistake("{entry.name} has {sizes}")
     }
   }
 
-  found
+  survey
 }
 
 // Lists the faults in the order that they're printed.
-pub fn all(found: Survey) -> List<Fault> {
-  claim result.is_empty() == is_safe(found)
+pub fn all(survey: Survey) -> List<Fault> {
+  claim result.is_empty() == is_safe(survey)
 
   var faults = List<Fault>()
-  for at, one in found.located {
-    invariant faults.is_empty() == are_buffers_safe(found, at)
+  for at, one in survey.located {
+    invariant faults.is_empty() == are_buffers_safe(survey, at)
 
-    faults.append(faults_of(one, found))
-    faults.append(found.located[..at].filter_map(earlier => clash(one, earlier, found.note.modes)))
+    faults.append(faults_of(one, survey))
+    faults.append(
+      survey.located[..at].filter_map(earlier => clash(one, earlier, survey.note.modes))
+    )
   }
 
   faults
-    + found.note.reservations.flat_map(reservation => trespassers(reservation, found))
-    + undescribed_clashes(found)
+    + survey.note.reservations.flat_map(reservation => trespassers(reservation, survey))
+    + undescribed_clashes(survey)
 }
 
 fn span_of(one: Located) -> Span {
   (one.symbol else panic("a survey as built has no new buffers")).span()
 }
 
-fn faults_of(one: Located, found: Survey) -> List<Fault> {
-  claim result.is_empty() == sits_well(one, found)
+fn faults_of(one: Located, survey: Survey) -> List<Fault> {
+  claim result.is_empty() == sits_well(one, survey)
 
   (buffer, span) = (one.buffer, span_of(one))
   var faults = List<Fault>()
   if span.start % buffer.alignment != 0 { faults.push(:misaligned(buffer.name, buffer.alignment)) }
   if not one.region.span.contains(span) { faults.push(:outside(buffer.name, one.region.name)) }
-  if found.first_fixed_in(span) is some(from) { faults.push(:on_fixed(buffer.name, from)) }
+  if survey.first_fixed_in(span) is some(from) { faults.push(:on_fixed(buffer.name, from)) }
   faults
 }
 
@@ -143,21 +145,21 @@ fn clash(one: Located, earlier: Located, modes: [Text]) -> Fault? {
   Fault.clash(one.buffer.name, earlier.buffer.name, mode)
 }
 
-fn trespassers(reservation: Reservation, found: Survey) -> List<Fault> {
-  claim result.is_empty() == is_left_alone(reservation.span, found)
+fn trespassers(reservation: Reservation, survey: Survey) -> List<Fault> {
+  claim result.is_empty() == is_left_alone(reservation.span, survey)
 
-  thread_locals = found.firmware.thread_locals.filter(one => one.span().overlaps(reservation.span))
-  symbols = in_order(found.undescribed_in(reservation.span) + thread_locals)
-  regions = regions_with_blocks_in(found, reservation.span)
+  thread_locals = survey.firmware.thread_locals.filter(one => one.span().overlaps(reservation.span))
+  symbols = in_order(survey.undescribed_in(reservation.span) + thread_locals)
+  regions = regions_with_blocks_in(survey, reservation.span)
   symbols.map(symbol => Fault.on_reservation(symbol.name, reservation.name))
     + regions.map(region => Fault.block_on_reservation(region.name, reservation.name))
 }
 
-fn regions_with_blocks_in(found: Survey, span: Span) -> List<Region> {
-  claim result.is_empty() == has_no_block_in(found, span)
+fn regions_with_blocks_in(survey: Survey, span: Span) -> List<Region> {
+  claim result.is_empty() == has_no_block_in(survey, span)
 
-  found.note.regions.filter(region => {
-    linked_block(found.firmware, region) is some(block) and block.overlaps(span)
+  survey.note.regions.filter(region => {
+    linked_block(survey.firmware, region) is some(block) and block.overlaps(span)
   })
 }
 
@@ -165,10 +167,10 @@ fn in_order(symbols: [Symbol]) -> List<Symbol> {
   symbols.sorted_by(symbol => (symbol.address, symbol.name[..]))
 }
 
-fn undescribed_clashes(found: Survey) -> List<Fault> {
-  claim result.is_empty() == are_undescribed_apart(found)
+fn undescribed_clashes(survey: Survey) -> List<Fault> {
+  claim result.is_empty() == are_undescribed_apart(survey)
 
-  clashes_going_up(in_order(found.undescribed_variables()))
+  clashes_going_up(in_order(survey.undescribed_variables()))
 }
 
 // Goes up through memory, and compares each variable with just the earlier ones that reach it.
@@ -210,35 +212,35 @@ spec fn has_no_clash(variables: [Symbol], count: Int) -> Bool {
 
 // The harm that a firmware called safe must never do: in any mode, a byte that a live buffer uses
 // belongs to no reservation, no undescribed symbol and no other live buffer.
-pub proof fn a_byte_has_one_owner(found: Survey, mode: Text, address: i128, i: Size, j: Size) {
-  require is_safe(found), found.note.modes.has(mode)
-  require i < found.located.size, j < found.located.size
-  require found.located[i].buffer.is_live_in(mode), has(found.located[i], address)
-  claim every reservation in found.note.reservations { not reservation.span.has(address) }
-  claim every symbol in found.firmware.symbols {
+pub proof fn a_byte_has_one_owner(survey: Survey, mode: Text, address: i128, i: Size, j: Size) {
+  require is_safe(survey), survey.note.modes.has(mode)
+  require i < survey.located.size, j < survey.located.size
+  require survey.located[i].buffer.is_live_in(mode), has(survey.located[i], address)
+  claim every reservation in survey.note.reservations { not reservation.span.has(address) }
+  claim every symbol in survey.firmware.symbols {
     if symbol.span().has(address) {
-      any one in found.located { one.symbol == symbol }
+      any one in survey.located { one.symbol == symbol }
     }
   }
 
-  claim if found.located[j].buffer.is_live_in(mode) and has(found.located[j], address) { i == j }
+  claim if survey.located[j].buffer.is_live_in(mode) and has(survey.located[j], address) { i == j }
 
-  prove not found.is_fixed(address)
+  prove not survey.is_fixed(address)
 }
 
 // Nor may variables of two writable sections have one byte of a region, unless both are buffers.
-pub proof fn only_buffers_share(found: Survey, address: i128, a: Symbol, b: Symbol) {
-  require is_safe(found), any region in found.note.regions { region.span.has(address) }
-  require writes_to(found.firmware, a, address), writes_to(found.firmware, b, address)
+pub proof fn only_buffers_share(survey: Survey, address: i128, a: Symbol, b: Symbol) {
+  require is_safe(survey), any region in survey.note.regions { region.span.has(address) }
+  require writes_to(survey.firmware, a, address), writes_to(survey.firmware, b, address)
   require a.section != b.section
-  claim any one in found.located { one.symbol == a }
+  claim any one in survey.located { one.symbol == a }
 
-  prove any region in found.note.regions {
+  prove any region in survey.note.regions {
     region.span.overlaps(a.span()) and region.span.overlaps(b.span())
   }
 
-  prove if every one in found.located { one.symbol != a } {
-    found.is_fixed(address) and found.is_undescribed_variable(a)
+  prove if every one in survey.located { one.symbol != a } {
+    survey.is_fixed(address) and survey.is_undescribed_variable(a)
   }
 }
 

@@ -5,35 +5,35 @@ import ./problem { Region }
 import ./search { Verdict }
 import ./survey { Located, Survey }
 
-pub fn plan_firmware(found: Survey, only: Region?) -> Verdict {
-  proved require if only is some(region) { found.note.regions.has(region) }
-  claim if result is :fits(plans) { are_plans_for(found, only, plans) }
+pub fn plan_firmware(survey: Survey, only: Region?) -> Verdict {
+  proved require if only is some(region) { survey.note.regions.has(region) }
+  claim if result is :fits(plans) { are_plans_for(survey, only, plans) }
   claim if result is :no_fit(misses) {
     every miss in misses {
-      found.note.regions.has(miss.problem.region)
+      survey.note.regions.has(miss.problem.region)
         and (only is none or only == miss.problem.region)
-        and found.is_problem_in(miss.problem.region, miss.problem, only)
+        and survey.is_problem_in(miss.problem.region, miss.problem, only)
     }
   }
 
-  search.plan_regions(found.problems(only))
+  search.plan_regions(survey.problems(only))
 }
 
-spec fn are_plans_for(found: Survey, only: Region?, plans: [Plan]) -> Bool {
+spec fn are_plans_for(survey: Survey, only: Region?, plans: [Plan]) -> Bool {
   match only {
-    none => plans.size == found.note.regions.size and every p, plan in plans {
-      found.is_problem_in(found.note.regions[p], plan.problem, none)
+    none => plans.size == survey.note.regions.size and every p, plan in plans {
+      survey.is_problem_in(survey.note.regions[p], plan.problem, none)
     }
     some(region) => plans.size == 1
-      and found.note.regions.has(region)
-      and found.is_problem_in(region, plans[0].problem, only)
+      and survey.note.regions.has(region)
+      and survey.is_problem_in(region, plans[0].problem, only)
   }
 }
 
 // Every buffer of the note, or with --only of that region, gets an aligned address, wholly inside
 // the region that it was to go in.
-pub proof fn each_buffer_is_placed(found: Survey, only: Region?, plans: [Plan], one: Located) {
-  require are_plans_for(found, only, plans), found.located.has(one)
+pub proof fn each_buffer_is_placed(survey: Survey, only: Region?, plans: [Plan], one: Located) {
+  require are_plans_for(survey, only, plans), survey.located.has(one)
   require only is none or only == one.region
   claim any plan in plans {
     plan.problem.region == one.region and any i, start in plan.starts {
@@ -44,9 +44,9 @@ pub proof fn each_buffer_is_placed(found: Survey, only: Region?, plans: [Plan], 
     }
   }
 
-  prove found.note.regions.has(one.region)
+  prove survey.note.regions.has(one.region)
 
-  if found.planned_regions(only).find(one.region) is some(p) {
+  if survey.planned_regions(only).find(one.region) is some(p) {
     prove plans[p].problem.buffers.has(one.buffer)
     if plans[p].problem.buffers.find(one.buffer) is some(i) {
       prove plans[p].starts[i] % one.buffer.alignment == 0
@@ -63,21 +63,21 @@ spec fn Slot.is_in(self, plans: [Plan]) -> Bool {
 
 // Only the note's buffers get addresses, and none gets two.
 pub proof fn each_buffer_is_placed_once(
-  found: Survey,
+  survey: Survey,
   only: Region?,
   plans: [Plan],
   a: Slot,
   b: Slot,
 ) {
-  require are_plans_for(found, only, plans), a.is_in(plans), b.is_in(plans)
-  claim any one in found.located { one.buffer == plans[a.p].problem.buffers[a.i] }
+  require are_plans_for(survey, only, plans), a.is_in(plans), b.is_in(plans)
+  claim any one in survey.located { one.buffer == plans[a.p].problem.buffers[a.i] }
   claim if plans[a.p].problem.buffers[a.i] == plans[b.p].problem.buffers[b.i] { a == b }
 }
 
 // In any mode, a byte that a live buffer uses isn't fixed, and belongs to no other live buffer,
 // whichever region that's in.
 pub proof fn a_byte_has_one_owner(
-  found: Survey,
+  survey: Survey,
   only: Region?,
   plans: [Plan],
   mode: Text,
@@ -85,9 +85,9 @@ pub proof fn a_byte_has_one_owner(
   a: Slot,
   b: Slot,
 ) {
-  require are_plans_for(found, only, plans), a.is_in(plans), b.is_in(plans)
+  require are_plans_for(survey, only, plans), a.is_in(plans), b.is_in(plans)
   require plans[a.p].problem.buffers[a.i].is_live_in(mode), plans[a.p].puts(a.i, address)
-  claim not found.is_fixed(address)
+  claim not survey.is_fixed(address)
   claim if plans[b.p].problem.buffers[b.i].is_live_in(mode) and plans[b.p].puts(b.i, address) {
     a == b
   }
@@ -96,14 +96,14 @@ pub proof fn a_byte_has_one_owner(
 // With --only, a buffer that goes in another region gets no address, and no buffer lands on a byte
 // that it has now.
 pub proof fn other_buffers_are_left_alone(
-  found: Survey,
+  survey: Survey,
   only: Region,
   plans: [Plan],
   other: Located,
   a: Slot,
 ) {
-  require are_plans_for(found, only, plans), a.is_in(plans)
-  require found.located.has(other), other.region != only
+  require are_plans_for(survey, only, plans), a.is_in(plans)
+  require survey.located.has(other), other.region != only
   claim plans[a.p].problem.buffers[a.i] != other.buffer
   claim every address: i128 {
     if other.buffer.old_start is some(start) and start <= address < start + other.buffer.size {
@@ -114,57 +114,57 @@ pub proof fn other_buffers_are_left_alone(
 
 // No buffer lands on a byte unless a described buffer had it, or the note calls it padding or free.
 pub proof fn a_byte_is_used_only_if_offered(
-  found: Survey,
+  survey: Survey,
   only: Region?,
   plans: [Plan],
   address: i128,
   a: Slot,
 ) {
-  require are_plans_for(found, only, plans), a.is_in(plans), plans[a.p].puts(a.i, address)
-  claim is_buffer_or_padding(found, address)
-    or any region in found.note.free_regions { region.span.has(address) }
+  require are_plans_for(survey, only, plans), a.is_in(plans), plans[a.p].puts(a.i, address)
+  claim is_buffer_or_padding(survey, address)
+    or any region in survey.note.free_regions { region.span.has(address) }
 
-  prove found.planned_regions(only)[a.p].span.has(address) and not found.is_fixed(address)
+  prove survey.planned_regions(only)[a.p].span.has(address) and not survey.is_fixed(address)
 }
 
 // Whichever regions the note calls free, no buffer lands on a reservation, a load image, a variable
 // that wasn't described, or the rest of a section.
 pub proof fn free_lines_free_nothing_in_use(
-  found: Survey,
+  survey: Survey,
   only: Region?,
   plans: [Plan],
   address: i128,
   a: Slot,
 ) {
-  require are_plans_for(found, only, plans), a.is_in(plans), plans[a.p].puts(a.i, address)
-  claim every reservation in found.note.reservations { not reservation.span.has(address) }
-  claim every image in found.firmware.load_images { not image.span().has(address) }
-  claim every symbol in found.firmware.symbols {
+  require are_plans_for(survey, only, plans), a.is_in(plans), plans[a.p].puts(a.i, address)
+  claim every reservation in survey.note.reservations { not reservation.span.has(address) }
+  claim every image in survey.firmware.load_images { not image.span().has(address) }
+  claim every symbol in survey.firmware.symbols {
     if symbol.span().has(address) {
-      any one in found.located { one.symbol == symbol }
+      any one in survey.located { one.symbol == symbol }
     }
   }
 
-  claim every section in found.firmware.sections {
-    if section.span().has(address) { is_buffer_or_padding(found, address) }
+  claim every section in survey.firmware.sections {
+    if section.span().has(address) { is_buffer_or_padding(survey, address) }
   }
 
-  prove not found.is_fixed(address)
+  prove not survey.is_fixed(address)
 }
 
-spec fn is_buffer_or_padding(found: Survey, address: i128) -> Bool {
-  (any one in found.located { one.symbol is some(symbol) and symbol.span().has(address) })
-    or any padding in found.note.paddings { padding.span.has(address) }
+spec fn is_buffer_or_padding(survey: Survey, address: i128) -> Bool {
+  (any one in survey.located { one.symbol is some(symbol) and symbol.span().has(address) })
+    or any padding in survey.note.paddings { padding.span.has(address) }
 }
 
 // A 32-bit firmware never gets a buffer with a byte that it can't address.
 pub proof fn a_byte_can_be_addressed(
-  found: Survey,
+  survey: Survey,
   only: Region?,
   plans: [Plan],
   address: i128,
   a: Slot,
 ) {
-  require are_plans_for(found, only, plans), a.is_in(plans), plans[a.p].puts(a.i, address)
-  claim if found.firmware.is_32_bit { address <= 0xffff_ffff }
+  require are_plans_for(survey, only, plans), a.is_in(plans), plans[a.p].puts(a.i, address)
+  claim if survey.firmware.is_32_bit { address <= 0xffff_ffff }
 }

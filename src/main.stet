@@ -52,9 +52,9 @@ fn read_survey(options: Options) -> Survey {
 
 fn survey_for(options: Options, firmware: Firmware, wanted: Note) -> Survey {
   if options.check { return faults.survey_as_built(firmware, wanted) }
-  found = Survey(firmware, wanted)
-  if options.script is not none { script_refusals.check(found) }
-  found
+  survey = Survey(firmware, wanted)
+  if options.script is not none { script_refusals.check(survey) }
+  survey
 }
 
 fn chosen_region(options: Options, wanted: Note) -> Region? {
@@ -80,24 +80,24 @@ fn print_report(text: Str, is_good: Bool) -> u8 {
   if is_good { 0 } else { 1 }
 }
 
-fn run_plan(found: Survey, only: Region?) -> u8 {
-  proved require if only is some(region) { found.note.regions.has(region) }
+fn run_plan(survey: Survey, only: Region?) -> u8 {
+  proved require if only is some(region) { survey.note.regions.has(region) }
 
-  verdict = layout.plan_firmware(found, only)
-  print_report(report.text(found, only, verdict), verdict is :fits(_))
+  verdict = layout.plan_firmware(survey, only)
+  print_report(report.text(survey, only, verdict), verdict is :fits(_))
 }
 
-fn run_script(found: Survey, file: Path, inputs: [Path]) -> u8 {
+fn run_script(survey: Survey, file: Path, inputs: [Path]) -> u8 {
   claim before io.save_or_print(_, _) { blocks.gather returned :fits(_) }
 
-  verdict = blocks.gather(found)
+  verdict = blocks.gather(survey)
   if verdict is :fits(planned) {
-    save_script(file, script.text(planned, found.note.reservations), inputs) catch e {
+    save_script(file, script.text(planned, survey.note.reservations), inputs) catch e {
       return report_error(3, "the script wasn't written: {e.message}")
     }
   }
 
-  print_report(report.blocks_text(found, verdict), verdict is :fits(_))
+  print_report(report.blocks_text(survey, verdict), verdict is :fits(_))
 }
 
 fn save_script(file: Path, text: Str, inputs: [Path]) {
@@ -112,21 +112,21 @@ fn save_script(file: Path, text: Str, inputs: [Path]) {
   }
 }
 
-fn run_check(found: Survey) -> u8 {
-  claim result == 3 or result == if faults.is_safe(found) { 0 } else { 1 }
+fn run_check(survey: Survey) -> u8 {
+  claim result == 3 or result == if faults.is_safe(survey) { 0 } else { 1 }
 
-  listed = faults.all(found)
+  listed = faults.all(survey)
   print_report(report.check_text(listed), listed.is_empty())
 }
 
 fn main() -> u8 {
   options = cli.read<Options>("overlay") catch e { return cli.report(e) }
-  found = read_survey(options) catch e { return report_error(2, e.message) }
+  survey = read_survey(options) catch e { return report_error(2, e.message) }
   if options.script is some(file) {
-    return run_script(found, file.path(), [options.elf.path(), options.note.path()])
+    return run_script(survey, file.path(), [options.elf.path(), options.note.path()])
   }
 
-  if options.check { return run_check(found) }
-  only = chosen_region(options, found.note) catch e { return report_error(2, e.message) }
-  run_plan(found, only)
+  if options.check { return run_check(survey) }
+  only = chosen_region(options, survey.note) catch e { return report_error(2, e.message) }
+  run_plan(survey, only)
 }

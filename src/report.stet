@@ -14,26 +14,26 @@ import ./warnings
 // A longer list of names would bury the table.
 const max_names = 3
 
-pub fn text(found: Survey, only: Region?, verdict: Verdict) -> Text {
+pub fn text(survey: Survey, only: Region?, verdict: Verdict) -> Text {
   (sections, saving): (List<Text>, i128?) = match verdict {
     :fits(plans) =>
-      (plans.map(plan => plan_section(found, only, plan)), plans.sum(plan => plan.bytes_saved()))
+      (plans.map(plan => plan_section(survey, only, plan)), plans.sum(plan => plan.bytes_saved()))
     :no_fit(misses) =>
-      (misses.map(miss => miss_section(found, only, miss.problem, miss.over)), none)
+      (misses.map(miss => miss_section(survey, only, miss.problem, miss.over)), none)
   }
 
-  concluded(sections, warnings.all(found, only), saving)
+  concluded(sections, warnings.all(survey, only), saving)
 }
 
-pub fn blocks_text(found: Survey, verdict: blocks.Verdict) -> Text {
+pub fn blocks_text(survey: Survey, verdict: blocks.Verdict) -> Text {
   (lines, saving): (List<Text>, i128?) = match verdict {
     :fits(planned) =>
       (planned.map(block => block_line(block.estimate)), blocks.bytes_saved(planned))
     :no_fit(misses) => (misses.map(miss => block_line(miss)), none)
   }
 
-  freed = found.note.regions.flat_map(region => blocks.old_holes(found, region))
-  cautions = warnings.all(found, freed: freed)
+  freed = survey.note.regions.flat_map(region => blocks.old_holes(survey, region))
+  cautions = warnings.all(survey, freed: freed)
   concluded(if lines.is_empty() { [] } else { [lines.join("")] }, cautions, saving)
 }
 
@@ -67,10 +67,10 @@ fn concluded(take sections: List<Text>, cautions: [Text], saving: i128?) -> Text
   sections.join("\n").split('\n').map(line => printf.replace_control_chars(line)).join("\n")
 }
 
-pub fn check_text(found: [Fault]) -> Text {
-  lines = found.map(fault => "Fault: {printf.replace_control_chars(fault_text(fault))}.\n")
+pub fn check_text(listed: [Fault]) -> Text {
+  lines = listed.map(fault => "Fault: {printf.replace_control_chars(fault_text(fault))}.\n")
   lines.join("")
-    + if found.is_empty() { "The firmware is safe.\n" } else { "The firmware isn't safe.\n" }
+    + if listed.is_empty() { "The firmware is safe.\n" } else { "The firmware isn't safe.\n" }
 }
 
 fn fault_text(fault: Fault) -> Text {
@@ -88,7 +88,7 @@ fn fault_text(fault: Fault) -> Text {
   }
 }
 
-fn plan_section(found: Survey, only: Region?, plan: Plan) -> Text {
+fn plan_section(survey: Survey, only: Region?, plan: Plan) -> Text {
   if plan.problem.buffers.is_empty() {
     return heading(plan.problem) + "  It has no buffers to place.\n"
   }
@@ -99,11 +99,11 @@ fn plan_section(found: Survey, only: Region?, plan: Plan) -> Text {
   }
 
   summary = "Sharing saves {bytes(plan.bytes_saved())}. {room}\n"
-  tables = [buffer_table(plan), fixed_table(found, only, plan.problem), mode_table(plan.problem)]
+  tables = [buffer_table(plan), fixed_table(survey, only, plan.problem), mode_table(plan.problem)]
   heading(plan.problem) + indented(tables + [summary])
 }
 
-fn miss_section(found: Survey, only: Region?, problem: Problem, over: i128) -> Text {
+fn miss_section(survey: Survey, only: Region?, problem: Problem, over: i128) -> Text {
   mode = problem.busiest_mode()
   excess = -spare_in(problem, mode)
   outlook = if excess > 0 {
@@ -120,7 +120,7 @@ fn miss_section(found: Survey, only: Region?, problem: Problem, over: i128) -> T
     {outlook}
     """
 
-  heading(problem) + indented([fixed_table(found, only, problem), mode_table(problem), summary])
+  heading(problem) + indented([fixed_table(survey, only, problem), mode_table(problem), summary])
 }
 
 fn heading(problem: Problem) -> Text {
@@ -155,15 +155,15 @@ fn buffer_table(plan: Plan) -> Text {
 
 // Shows what the buffers had to fit around, with the largest occupants of each span first, since
 // those are the most worth describing. It's empty if nothing is fixed.
-fn fixed_table(found: Survey, only: Region?, problem: Problem) -> Text {
-  reserved = found.note.reservations.map(one => Named { name: one.name, span: one.span })
-  symbols = found.unmoved_symbols(only).map(one => Named { name: one.name, span: one.span() })
-  sections = found.firmware.sections.map(one => Named { name: one.name, span: one.span() })
+fn fixed_table(survey: Survey, only: Region?, problem: Problem) -> Text {
+  reserved = survey.note.reservations.map(one => Named { name: one.name, span: one.span })
+  symbols = survey.unmoved_symbols(only).map(one => Named { name: one.name, span: one.span() })
+  sections = survey.firmware.sections.map(one => Named { name: one.name, span: one.span() })
   labels =
-    found.firmware.labels().map(one => Named { name: one.name, span: Span.at(one.address, 1) })
+    survey.firmware.labels().map(one => Named { name: one.name, span: Span.at(one.address, 1) })
   occupants = (reserved + symbols).sorted_by(one => -one.span.size())
 
-  unclaimed = found.fixed_unclaimed_in(problem.region)
+  unclaimed = survey.fixed_unclaimed_in(problem.region)
   var runs = unclaimed.map(span => (span, copy "unclaimed"))
   for span in spans.uncovered(problem.region.span, problem.free_spans() + unclaimed) {
     runs.push((span, names_in(span, occupants) else names_in(span, labels) else "no symbol"))

@@ -5,15 +5,15 @@ import ./note { Entry, Mistake }
 import ./script
 import ./survey { Survey }
 
-pub fn check(found: Survey) {
-  regions = found.note.regions
+pub fn check(survey: Survey) {
+  regions = survey.note.regions
   if regions.first_where(region => not is_plain(region.name)) is some(region) {
     fail Mistake { line: none, message: "the name of region {region.name} {plain_rule}" }
   }
 
-  by_name = found.firmware.symbols.group_by(symbol => symbol.name)
+  by_name = survey.firmware.symbols.group_by(symbol => symbol.name)
   own_symbols = script.own_symbols(regions)
-  for at, entry in found.note.entries {
+  for at, entry in survey.note.entries {
     if is_numbered(entry.name) {
       fail entry.mistake("the compiler may renumber {entry.name}, so move it out of its function")
     }
@@ -23,7 +23,7 @@ pub fn check(found: Survey) {
       fail entry.mistake("another symbol is named {entry.name} too, so rename one of them")
     }
 
-    if found.located[at].symbol is some(symbol) { check_safe_in_block(entry, symbol, found) }
+    if survey.located[at].symbol is some(symbol) { check_safe_in_block(entry, symbol, survey) }
   }
 }
 
@@ -39,14 +39,14 @@ fn is_numbered(name: Str) -> Bool {
   not suffix.is_empty() and suffix.bytes.all(byte => byte.is_digit())
 }
 
-fn check_safe_in_block(entry: Entry, symbol: Symbol, found: Survey) {
-  if found.firmware.section_of(symbol) is some(section) and section.has_contents {
+fn check_safe_in_block(entry: Entry, symbol: Symbol, survey: Survey) {
+  if survey.firmware.section_of(symbol) is some(section) and section.has_contents {
     fail entry.mistake(
       "{entry.name} has initial contents in {section.name}, which a block would lose"
     )
   }
 
-  if found.undescribed_in(symbol.span()).first() is some(other) {
+  if survey.undescribed_in(symbol.span()).first() is some(other) {
     fail entry.mistake("{entry.name} shares bytes with {other.name}, which isn't described")
   }
 }

@@ -3,11 +3,11 @@ import ./elf_files { radio, symbol }
 
 fn refusal(extra: [Symbol], lines: Str) -> Text? {
   firmware = Firmware { ..radio(), symbols: radio().symbols + extra }
-  found = Survey(firmware, note.parse("region RAM 0x2000 4K\nmodes run update\n{lines}")) catch _ {
+  survey = Survey(firmware, note.parse("region RAM 0x2000 4K\nmodes run update\n{lines}")) catch _ {
     panic("a plain run accepts it")
   }
 
-  check(found) catch mistake { return mistake.message }
+  check(survey) catch mistake { return mistake.message }
   none
 }
 

@@ -7,13 +7,13 @@ import ./survey { Located, Survey }
 
 // `only` limits just the warnings of unclaimed bytes. `freed` has any unclaimed bytes that count as
 // free without a `free` line.
-pub fn all(found: Survey, only: Region? = none, freed: [Span] = []) -> List<Text> {
-  undescribed = found.undescribed_symbols()
-  var warnings = found.firmware.sections.filter_map(section => outside_regions(section, found))
-  for index, one in found.located {
+pub fn all(survey: Survey, only: Region? = none, freed: [Span] = []) -> List<Text> {
+  undescribed = survey.undescribed_symbols()
+  var warnings = survey.firmware.sections.filter_map(section => outside_regions(section, survey))
+  for index, one in survey.located {
     symbol = one.symbol else continue
-    if lost_contents(symbol, found.firmware) is some(warning) { warnings.push(warning) }
-    if clashing_name(one, found.located[..index], undescribed) is some(other) {
+    if lost_contents(symbol, survey.firmware) is some(warning) { warnings.push(warning) }
+    if clashing_name(one, survey.located[..index], undescribed) is some(other) {
       warnings.push(
         "{symbol.name} already shares bytes with {other}, and both can be live at once."
       )
@@ -21,13 +21,13 @@ pub fn all(found: Survey, only: Region? = none, freed: [Span] = []) -> List<Text
   }
 
   warnings
-    + labels_in_padding(found)
-    + found.planned_regions(only).filter_map(region => unclaimed_bytes(region, found, freed))
+    + labels_in_padding(survey)
+    + survey.planned_regions(only).filter_map(region => unclaimed_bytes(region, survey, freed))
 }
 
-fn unclaimed_bytes(region: Region, found: Survey, freed: [Span]) -> Text? {
-  if not found.located.any(one => one.region == region) { return none }
-  unclaimed = found.fixed_unclaimed_in(region).flat_map(span => spans.uncovered(span, freed))
+fn unclaimed_bytes(region: Region, survey: Survey, freed: [Span]) -> Text? {
+  if not survey.located.any(one => one.region == region) { return none }
+  unclaimed = survey.fixed_unclaimed_in(region).flat_map(span => spans.uncovered(span, freed))
   size = unclaimed.sum(span => span.size())
   if size == 0 { return none }
   advice = "Reserve any stack or heap there, then add \"free {region.name}\"."
@@ -35,10 +35,10 @@ fn unclaimed_bytes(region: Region, found: Survey, freed: [Span]) -> Text? {
 }
 
 // Refusing these would rule out true padding, which often begins at a label such as _edata.
-fn labels_in_padding(found: Survey) -> List<Text> {
-  labels = found.firmware.labels()
+fn labels_in_padding(survey: Survey) -> List<Text> {
+  labels = survey.firmware.labels()
   var warnings = List<Text>()
-  for padding in found.note.paddings {
+  for padding in survey.note.paddings {
     for label in labels.filter(one => padding.span.has(one.address)) {
       subject = "the padding on line {padding.line}"
       warnings.push("{subject} covers {label.name}, which has no size and may be a variable.")
@@ -49,9 +49,9 @@ fn labels_in_padding(found: Survey) -> List<Text> {
 }
 
 // This is the only sign of a mistyped region, if all the buffers are new.
-fn outside_regions(section: Section, found: Survey) -> Text? {
+fn outside_regions(section: Section, survey: Survey) -> Text? {
   if not section.is_writable or section.size == 0 { return none }
-  if found.note.regions.any(region => region.span.overlaps(section.span())) { return none }
+  if survey.note.regions.any(region => region.span.overlaps(section.span())) { return none }
   "section {section.name}, at {section.span().range_text()}, is in no region."
 }
 
