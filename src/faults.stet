@@ -11,7 +11,7 @@ pub type Fault =
   | misaligned(buffer: Text, alignment: Alignment)
   | outside(buffer: Text, region: Text)
   | on_fixed(buffer: Text, from: i128)
-  | clash(buffer: Text, earlier: Text, mode: Text)
+  | buffer_clash(buffer: Text, earlier: Text, mode: Text)
   | on_reservation(symbol: Text, reservation: Text)
   | block_on_reservation(region: Text, reservation: Text)
   | undescribed_clash(variable: Text, earlier: Text)
@@ -112,7 +112,7 @@ pub fn all(survey: Survey) -> List<Fault> {
 
     faults.append(faults_of(one, survey))
     faults.append(
-      survey.located[..at].filter_map(earlier => clash(one, earlier, survey.note.modes))
+      survey.located[..at].filter_map(earlier => buffer_clash(one, earlier, survey.note.modes))
     )
   }
 
@@ -136,13 +136,13 @@ fn faults_of(one: Located, survey: Survey) -> List<Fault> {
   faults
 }
 
-fn clash(one: Located, earlier: Located, modes: [Text]) -> Fault? {
+fn buffer_clash(one: Located, earlier: Located, modes: [Text]) -> Fault? {
   claim (result is none) == are_apart(one, earlier, modes)
 
   if not span_of(one).overlaps(span_of(earlier)) { return none }
   mode =
     try modes.first_where(mode => one.buffer.is_live_in(mode) and earlier.buffer.is_live_in(mode))
-  Fault.clash(one.buffer.name, earlier.buffer.name, mode)
+  Fault.buffer_clash(one.buffer.name, earlier.buffer.name, mode)
 }
 
 fn trespassers(reservation: Reservation, survey: Survey) -> List<Fault> {
@@ -179,18 +179,18 @@ fn clashes_going_up(variables: [Symbol]) -> List<Fault> {
     every j in 0..i { variables[j].address <= one.address }
   }
 
-  claim result.is_empty() == has_no_clash(variables, variables.size)
+  claim result.is_empty() == has_no_undescribed_clash(variables, variables.size)
 
   var faults = List<Fault>(), reaching = List<Symbol>()
   for at, one in variables {
-    invariant faults.is_empty() == has_no_clash(variables, at)
+    invariant faults.is_empty() == has_no_undescribed_clash(variables, at)
     invariant every earlier in reaching { variables[..at].has(earlier) }
     invariant every j in 0..at {
       reaching.has(variables[j]) or variables[j].span().end <= variables[at - 1].address
     }
 
     reaching.retain(earlier => earlier.span().end > one.address)
-    if reaching.first_where(earlier => do_clash(one, earlier)) is some(first) {
+    if reaching.first_where(earlier => is_undescribed_clash(one, earlier)) is some(first) {
       faults.push(:undescribed_clash(one.name, first.name))
     }
 
@@ -200,12 +200,14 @@ fn clashes_going_up(variables: [Symbol]) -> List<Fault> {
   faults
 }
 
-fn do_clash(a: Symbol, b: Symbol) -> Bool { a.section != b.section and a.span().overlaps(b.span()) }
+fn is_undescribed_clash(a: Symbol, b: Symbol) -> Bool {
+  a.section != b.section and a.span().overlaps(b.span())
+}
 
-spec fn has_no_clash(variables: [Symbol], count: Int) -> Bool {
+spec fn has_no_undescribed_clash(variables: [Symbol], count: Int) -> Bool {
   every i, one in variables {
     if i < count {
-      every j in 0..i { not do_clash(one, variables[j]) }
+      every j in 0..i { not is_undescribed_clash(one, variables[j]) }
     }
   }
 }

@@ -91,7 +91,9 @@ fn model(variables: [Variable], marked: [Marked], reserved: [List<u64>]) -> List
     for earlier in buffers[..at].filter(other => other.bytes().any(byte => bytes.has(byte))) {
       both =
         Mode.all.filter(mode => one.sketch.is_live_in(mode) and earlier.sketch.is_live_in(mode))
-      if both.first() is some(mode) { expected.push(:clash(one.name, earlier.name, mode.name)) }
+      if both.first() is some(mode) {
+        expected.push(:buffer_clash(one.name, earlier.name, mode.name))
+      }
     }
   }
 

@@ -78,7 +78,7 @@ fn fault_text(fault: Fault) -> Text {
     :misaligned(buffer, alignment) => "{buffer} isn't aligned to {count(alignment)}"
     :outside(buffer, region) => "{buffer} isn't inside {region}"
     :on_fixed(buffer, from) => "{buffer} is on fixed bytes, from {address_text(from)}"
-    :clash(buffer, earlier, mode) =>
+    :buffer_clash(buffer, earlier, mode) =>
       "{buffer} shares bytes with {earlier}, and both are live in {mode}"
     :on_reservation(symbol, reservation) => "{symbol} is on the reservation {reservation}"
     :block_on_reservation(region, reservation) =>
