@@ -43,7 +43,7 @@ func Read(file []byte) (firmware Firmware, err error) {
 		Sections:     sectionsInMemory(parsed, inMemory),
 		Symbols:      symbolsInMemory(symbols, inMemory),
 		LoadImages:   loadImages(parsed),
-		ThreadLocals: placeThreadLocals(parsed, symbolsInMemory(threadLocals, inMemory)),
+		ThreadLocals: placeThreadLocals(parsed, threadLocalsInMemory(threadLocals, inMemory)),
 	}, nil
 }
 
@@ -125,8 +125,24 @@ func symbolsInMemory(symbols []Symbol, inMemory []bool) []Symbol {
 	})
 }
 
-// A thread-local variable's Address is still an offset here.
-func readSymbols(file *elf.File) (symbols, threadLocals []Symbol, err error) {
+func threadLocalsInMemory(variables []threadLocal, inMemory []bool) []threadLocal {
+	return slices.DeleteFunc(variables, func(variable threadLocal) bool {
+		return !inMemory[variable.section]
+	})
+}
+
+// The file gives a thread-local variable only an offset. placeThreadLocals finds its address.
+type threadLocal struct {
+	name         string
+	offset, size uint64
+	section      uint32
+}
+
+func (variable threadLocal) placedAt(address, size uint64) Symbol {
+	return Symbol{Name: variable.name, Address: address, Size: size, Section: &variable.section}
+}
+
+func readSymbols(file *elf.File) (symbols []Symbol, threadLocals []threadLocal, err error) {
 	all, err := file.Symbols()
 	if err != nil {
 		return nil, nil, err
@@ -154,17 +170,22 @@ func readSymbols(file *elf.File) (symbols, threadLocals []Symbol, err error) {
 			}
 			section = &index
 		}
-		read := Symbol{
-			Name:       asText(symbol.Name),
-			Address:    address,
-			Size:       symbol.Size,
-			Section:    section,
-			IsFunction: isFunction,
-		}
+		name := asText(symbol.Name)
 		if !isThreadLocal {
-			symbols = append(symbols, read)
+			symbols = append(symbols, Symbol{
+				Name:       name,
+				Address:    address,
+				Size:       symbol.Size,
+				Section:    section,
+				IsFunction: isFunction,
+			})
 		} else if section != nil && symbol.Size > 0 {
-			threadLocals = append(threadLocals, read)
+			threadLocals = append(threadLocals, threadLocal{
+				name:    name,
+				offset:  symbol.Value,
+				size:    symbol.Size,
+				section: *section,
+			})
 		}
 	}
 	return symbols, threadLocals, nil
@@ -173,7 +194,7 @@ func readSymbols(file *elf.File) (symbols, threadLocals []Symbol, err error) {
 // Turns the variables' offsets into addresses. They count from the first thread-local section that
 // had any input, which neither the sections nor the TLS segment always show. So this takes the first
 // that puts each variable inside its own section.
-func placeThreadLocals(file *elf.File, variables []Symbol) []Symbol {
+func placeThreadLocals(file *elf.File, variables []threadLocal) []Symbol {
 	for _, first := range file.Sections {
 		if first.Flags&elf.SHF_TLS != 0 {
 			if placed, ok := countFrom(file, first.Addr, variables); ok {
@@ -183,26 +204,27 @@ func placeThreadLocals(file *elf.File, variables []Symbol) []Symbol {
 	}
 
 	// ld has dropped that section, since it was empty, so a variable may be anywhere in its own.
-	for index, variable := range variables {
-		home := file.Sections[*variable.Section]
-		variables[index].Address, variables[index].Size = home.Addr, home.Size
+	var placed []Symbol
+	for _, variable := range variables {
+		home := file.Sections[variable.section]
+		placed = append(placed, variable.placedAt(home.Addr, home.Size))
 	}
-	return variables
+	return placed
 }
 
-func countFrom(file *elf.File, base uint64, variables []Symbol) (placed []Symbol, ok bool) {
+func countFrom(file *elf.File, base uint64, variables []threadLocal) (placed []Symbol, ok bool) {
 	for _, variable := range variables {
 		// An offset wraps around if its section lies below the first.
-		variable.Address += base
+		address := base + variable.offset
 		if file.Class == elf.ELFCLASS32 {
-			variable.Address = uint64(uint32(variable.Address))
+			address = uint64(uint32(address))
 		}
-		home := file.Sections[*variable.Section]
-		if variable.Address < home.Addr || variable.Size > home.Size ||
-			variable.Address-home.Addr > home.Size-variable.Size {
+		home := file.Sections[variable.section]
+		if address < home.Addr || variable.size > home.Size ||
+			address-home.Addr > home.Size-variable.size {
 			return nil, false
 		}
-		placed = append(placed, variable)
+		placed = append(placed, variable.placedAt(address, variable.size))
 	}
 	return placed, true
 }

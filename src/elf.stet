@@ -1,5 +1,9 @@
 // Reads an ELF file with Go's debug/elf. elf.go answers the port, in a sandbox that gets the file's
-// bytes and none of the user's folders. It only translates, and decides nothing.
+// bytes and none of the user's folders.
+//
+// Besides translating, the Go side makes decisions that no proof covers: which sections and symbols
+// take up memory (findMemory, readSymbols), whether the file is damaged or has lost its code
+// (checkHeaders, hasLostItsCode), and where the thread-local variables are (placeThreadLocals).
 import glue
 import ./spans { Span }
 
