@@ -1,10 +1,11 @@
 // Judges a firmware's addresses as they are, for --check.
 import ./elf { Firmware, Symbol }
 import ./figures
+import ./matching { Located }
 import ./note { Note, Reservation }
 import ./problem { Alignment, Region }
 import ./spans { Span }
-import ./survey { Located, Survey }
+import ./survey { Survey }
 import ./relink { linked_block }
 
 pub type Fault =

@@ -1,9 +1,10 @@
 // Plans a whole firmware, or the one region of --only. The proofs here join those about one region
 // into the rules of NOTES.md.
+import ./matching { Located }
 import ./plan { Plan }
 import ./problem { Region }
 import ./search { Verdict }
-import ./survey { Located, Survey }
+import ./survey { Survey }
 
 pub fn plan_firmware(survey: Survey, only: Region?) -> Verdict {
   proved require if only is some(region) { survey.note.regions.has(region) }

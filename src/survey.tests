@@ -1,5 +1,6 @@
 import ./elf { LoadImage }
 import ./elf_files { radio, section, symbol }
+import ./problem { Buffer }
 
 const preamble = "region RAM 0x2000 4K\nmodes run update\n"
 

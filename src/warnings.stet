@@ -1,9 +1,10 @@
 // Things that don't stop a plan, but that the developer should know before using one.
 import ./elf { Firmware, Section, Symbol }
 import ./figures
+import ./matching { Located }
 import ./problem { Region }
 import ./spans { Span }
-import ./survey { Located, Survey }
+import ./survey { Survey }
 
 // `only` limits just the warnings of unclaimed bytes. `freed` has any unclaimed bytes that count as
 // free without a `free` line.
