@@ -1,5 +1,6 @@
 // Checks the note against the firmware, and works out what has to be planned in each region.
-import ./elf { Firmware, Section, Symbol }
+import ./elf { Firmware, Symbol }
+import ./fixed_bytes
 import ./matching { Located, symbols_of }
 import ./note { Note }
 import ./problem { Problem, Region }
@@ -15,45 +16,8 @@ pub type Survey {
   claim matching.are_distinct(@located)
   claim matching.are_addressable(@firmware, @note.regions)
   claim every address: i128 {
-    covers(@fixed, address) == is_fixed(@firmware, @note, symbols_of(@located), address)
+    covers(@fixed, address) == fixed_bytes.is_fixed(@firmware, @note, symbols_of(@located), address)
   }
-
-spec fn is_fixed(firmware: Firmware, note: Note, described: [Symbol], address: i128) -> Bool {
-  is_undescribed(firmware, note, described, address)
-    or any region in note.regions { is_fixed_unclaimed(firmware, note, region, address) }
-}
-
-// The ELF file can't say what unclaimed bytes are for, so only a `free` line lets buffers use them.
-spec fn is_fixed_unclaimed(firmware: Firmware, note: Note, region: Region, address: i128) -> Bool {
-  region.span.has(address)
-    and not is_claimed(firmware, note, address)
-    and not note.free_regions.has(region)
-}
-
-spec fn is_claimed(firmware: Firmware, note: Note, address: i128) -> Bool {
-  (any section in firmware.sections { section.span().has(address) })
-    or (any symbol in firmware.symbols { symbol.span().has(address) })
-    or (any image in firmware.load_images { image.span().has(address) })
-    or (any reservation in note.reservations { reservation.span.has(address) })
-    or (any padding in note.paddings { padding.span.has(address) })
-}
-
-// Whether a byte is in use by something other than the described symbols. A section's bytes count
-// even where no symbol names them, since they may be a stack or a stripped variable.
-spec fn is_undescribed(firmware: Firmware, note: Note, described: [Symbol], address: i128) -> Bool {
-  (any reservation in note.reservations { reservation.span.has(address) })
-    or (any image in firmware.load_images { image.span().has(address) })
-    or (any symbol in firmware.symbols { symbol.span().has(address) and not described.has(symbol) })
-    or (any section in firmware.sections { is_left_in(section, note, described, address) })
-}
-
-spec fn is_left_in(section: Section, note: Note, described: [Symbol], address: i128) -> Bool {
-  section.span().has(address)
-    and not (any symbol in described {
-      symbol.section == section.index and symbol.span().has(address)
-    })
-    and not (any padding in note.paddings { padding.span.has(address) })
-}
 
 pub fn Survey.new(firmware: Firmware, note: Note) -> Survey {
   claim if succeeds { result.firmware == firmware and result.note == note }
@@ -69,15 +33,15 @@ pub fn Survey.new(firmware: Firmware, note: Note) -> Survey {
 
   located = matching.match_note(firmware, note)
   described = symbols_of(located)
-  Survey { firmware, note, located, fixed: fixed_spans(firmware, note, described) }
+  Survey { firmware, note, located, fixed: fixed_bytes.fixed_spans(firmware, note, described) }
 }
 
 pub spec fn Survey.is_fixed(self, address: i128) -> Bool {
-  is_fixed(@firmware, @note, symbols_of(@located), address)
+  fixed_bytes.is_fixed(@firmware, @note, symbols_of(@located), address)
 }
 
 pub spec fn Survey.is_fixed_unclaimed(self, region: Region, address: i128) -> Bool {
-  is_fixed_unclaimed(@firmware, @note, region, address)
+  fixed_bytes.is_fixed_unclaimed(@firmware, @note, region, address)
 }
 
 // Returns the one region that --only names, or else all of them, in the note's order.
@@ -198,41 +162,5 @@ pub fn Survey.fixed_unclaimed_in(self, region: Region) -> List<Span> {
     covers(result, address) == @is_fixed_unclaimed(region, address)
   }
 
-  fixed_unclaimed_spans(@firmware, @note, region)
-}
-
-fn fixed_spans(firmware: Firmware, note: Note, described: [Symbol]) -> List<Span> {
-  claim every address: i128 {
-    covers(result, address) == is_fixed(firmware, note, described, address)
-  }
-
-  movable = Set.of(described)
-  note.reservations.map(reservation => reservation.span)
-    + firmware.load_images.map(image => image.span())
-    + firmware.symbols.filter(symbol => not movable.has(symbol)).map(symbol => symbol.span())
-    + firmware.sections.flat_map(section => spans_left_in(section, note, described))
-    + note.regions.flat_map(region => fixed_unclaimed_spans(firmware, note, region))
-}
-
-fn fixed_unclaimed_spans(firmware: Firmware, note: Note, region: Region) -> List<Span> {
-  claim every address: i128 {
-    covers(result, address) == is_fixed_unclaimed(firmware, note, region, address)
-  }
-
-  if note.free_regions.has(region) { return [] }
-  claimed = firmware.sections.map(section => section.span())
-    + firmware.symbols.map(symbol => symbol.span())
-    + firmware.load_images.map(image => image.span())
-    + note.reservations.map(reservation => reservation.span)
-    + note.paddings.map(padding => padding.span)
-  spans.uncovered(region.span, claimed)
-}
-
-fn spans_left_in(section: Section, note: Note, described: [Symbol]) -> List<Span> {
-  claim every address: i128 {
-    covers(result, address) == is_left_in(section, note, described, address)
-  }
-
-  buffers = described.filter(symbol => symbol.section == section.index).map(symbol => symbol.span())
-  spans.uncovered(section.span(), buffers + note.paddings.map(padding => padding.span))
+  fixed_bytes.fixed_unclaimed_spans(@firmware, @note, region)
 }

@@ -1,4 +1,4 @@
-import ./elf { LoadImage }
+import ./elf { LoadImage, Section }
 import ./elf_files { radio, section, symbol }
 import ./problem { Buffer }
 
