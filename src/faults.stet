@@ -43,11 +43,21 @@ spec fn has_no_block_in(survey: Survey, span: Span) -> Bool {
 spec fn are_undescribed_apart(survey: Survey) -> Bool {
   every a in survey.firmware.symbols {
     every b in survey.firmware.symbols {
-      if survey.is_undescribed_variable(a) and survey.is_undescribed_variable(b) {
+      if is_undescribed_variable(survey, a) and is_undescribed_variable(survey, b) {
         a.section == b.section or not a.span().overlaps(b.span())
       }
     }
   }
+}
+
+// Whether it's in a region and in a writable section, and is neither a buffer nor a function.
+spec fn is_undescribed_variable(survey: Survey, symbol: Symbol) -> Bool {
+  not symbol.is_function
+    and (every one in survey.located { one.symbol != symbol })
+    and (any region in survey.note.regions { region.span.overlaps(symbol.span()) })
+    and any section in survey.firmware.sections {
+      symbol.section == section.index and section.is_writable
+    }
 }
 
 spec fn are_buffers_safe(survey: Survey, count: Int) -> Bool {
@@ -171,7 +181,22 @@ fn in_order(symbols: [Symbol]) -> List<Symbol> {
 fn undescribed_clashes(survey: Survey) -> List<Fault> {
   claim result.is_empty() == are_undescribed_apart(survey)
 
-  clashes_going_up(in_order(survey.undescribed_variables()))
+  clashes_going_up(in_order(undescribed_variables(survey)))
+}
+
+fn undescribed_variables(survey: Survey) -> List<Symbol> {
+  claim every symbol in result { survey.firmware.symbols.has(symbol) }
+  claim every symbol in survey.firmware.symbols {
+    result.has(symbol) == is_undescribed_variable(survey, symbol)
+  }
+
+  writable = Set.of(survey.firmware.sections.filter(one => one.is_writable).map(one => one.index))
+  survey.undescribed_symbols().filter(symbol => {
+    not symbol.is_function
+      and symbol.section is some(index)
+      and writable.has(index)
+      and survey.note.regions.any(region => region.span.overlaps(symbol.span()))
+  })
 }
 
 // Goes up through memory, and compares each variable with just the earlier ones that reach it.
@@ -243,7 +268,7 @@ pub proof fn only_buffers_share(survey: Survey, address: i128, a: Symbol, b: Sym
   }
 
   prove if every one in survey.located { one.symbol != a } {
-    survey.is_fixed(address) and survey.is_undescribed_variable(a)
+    survey.is_fixed(address) and is_undescribed_variable(survey, a)
   }
 }
 

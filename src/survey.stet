@@ -1,4 +1,6 @@
-// Checks the note against the firmware, and works out what has to be planned in each region.
+// A firmware and a note that matches it. Every kind of run starts from one of these.
+part survey_problems
+
 import ./elf { Firmware, Symbol }
 import ./fixed_bytes
 import ./matching { Located, symbols_of }
@@ -44,90 +46,7 @@ pub spec fn Survey.is_fixed_unclaimed(self, region: Region, address: i128) -> Bo
   fixed_bytes.is_fixed_unclaimed(@firmware, @note, region, address)
 }
 
-// Returns the one region that --only names, or else all of them, in the note's order.
-pub fn Survey.planned_regions(self, only: Region?) -> List<Region> {
-  if only is some(region) { [region] } else { @note.regions }
-}
-
-// Whether the byte belongs to a buffer that --only leaves where it is.
-pub spec fn Survey.is_waiting(self, only: Region?, address: i128) -> Bool {
-  only is some(region) and any one in @located {
-    one.region != region and one.symbol is some(symbol) and symbol.span().has(address)
-  }
-}
-
-// Returns the symbols of the buffers that --only leaves where they are.
-fn Survey.waiting_symbols(self, only: Region?) -> List<Symbol> {
-  region = only else return []
-  symbols_of(@located.filter(one => one.region != region))
-}
-
-// Returns what has to be planned in each of the planned regions.
-pub fn Survey.problems(self, only: Region? = none) -> List<Problem> {
-  claim result.size == @planned_regions(only).size
-  claim every i, problem in result { @is_problem_in(@planned_regions(only)[i], problem, only) }
-
-  @planned_regions(only).map(region => @problem_in(region, only))
-}
-
-pub spec fn Survey.is_problem_in(self, region: Region, problem: Problem, only: Region?) -> Bool {
-  problem.region == region
-    and problem.modes == @note.modes
-    and (every one in @located { problem.buffers.has(one.buffer) == (one.region == region) })
-    and (every buffer in problem.buffers {
-      any one in @located { one.buffer == buffer }
-    })
-    and (every i, buffer in problem.buffers {
-      every j in 0..i { problem.buffers[j] != buffer }
-    })
-    and every address: i128 {
-      covers(problem.fixed, address) == (@is_fixed(address) or @is_waiting(only, address))
-    }
-}
-
-fn Survey.problem_in(self, region: Region, only: Region? = none) -> Problem {
-  claim @is_problem_in(region, result, only)
-
-  buffers = @located.filter(one => one.region == region).map(one => one.buffer)
-  Problem { region, modes: @note.modes, fixed: @fixed + @waiting_spans(only), buffers }
-}
-
-fn Survey.waiting_spans(self, only: Region?) -> List<Span> {
-  claim every address: i128 { covers(result, address) == @is_waiting(only, address) }
-
-  @waiting_symbols(only).map(symbol => symbol.span())
-}
-
-// Returns the symbols that no plan moves: the undescribed ones, and any that wait for --only.
-pub fn Survey.unmoved_symbols(self, only: Region?) -> List<Symbol> {
-  moved = Set.of(symbols_of(@located)).difference(Set.of(@waiting_symbols(only)))
-  @firmware.symbols.filter(symbol => not moved.has(symbol))
-}
-
 pub fn Survey.undescribed_symbols(self) -> List<Symbol> { @unmoved_symbols(none) }
-
-// Whether it's in a region and in a writable section, and is neither a buffer nor a function.
-pub spec fn Survey.is_undescribed_variable(self, symbol: Symbol) -> Bool {
-  not symbol.is_function
-    and (every one in @located { one.symbol != symbol })
-    and (any region in @note.regions { region.span.overlaps(symbol.span()) })
-    and any section in @firmware.sections {
-      symbol.section == section.index and section.is_writable
-    }
-}
-
-pub fn Survey.undescribed_variables(self) -> List<Symbol> {
-  claim every symbol in result { @firmware.symbols.has(symbol) }
-  claim every symbol in @firmware.symbols { result.has(symbol) == @is_undescribed_variable(symbol) }
-
-  writable = Set.of(@firmware.sections.filter(one => one.is_writable).map(one => one.index))
-  @undescribed_symbols().filter(symbol => {
-    not symbol.is_function
-      and symbol.section is some(index)
-      and writable.has(index)
-      and @note.regions.any(region => region.span.overlaps(symbol.span()))
-  })
-}
 
 pub spec fn Survey.has_only_buffers_in(self, span: Span) -> Bool {
   every symbol in @firmware.symbols {

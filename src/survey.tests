@@ -6,7 +6,7 @@ const preamble = "region RAM 0x2000 4K\nmodes run update\n"
 
 fn first_problem(firmware: Firmware, lines: Str) -> Problem {
   survey = Survey(firmware, note.parse(preamble + lines))
-  survey.problem_in(survey.note.regions[0])
+  survey.problems()[0]
 }
 
 fn radio_with(extra: Symbol) -> Firmware {
@@ -70,9 +70,9 @@ test "padding may cover a buffer only if it's described, and another section lie
 test "a buffer stays in its region unless the note moves it" {
   lines = "region CCM 0x8000 1K\nbuffer rx align 4\nbuffer tx align 4 in CCM"
   survey = Survey(radio(), note.parse(preamble + lines))
-  names = survey.note.regions.map(region => survey.problem_in(region).buffers.map(one => one.name))
+  names = survey.problems().map(problem => problem.buffers.map(one => one.name))
   expect names == [["rx"], ["tx"]]
-  expect survey.problem_in(survey.note.regions[0]).free_spans() == [Span.at(0x2100, 0x600)]
+  expect survey.problems()[0].free_spans() == [Span.at(0x2100, 0x600)]
 }
 
 test "an address picks one of two symbols with the same name" {
