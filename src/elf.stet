@@ -45,6 +45,19 @@ pub fn LoadImage.span(self) -> Span { Span.at(@address, @size) }
 // The symbols with no size. Most just mark an address, but a variable from assembly looks the same.
 pub fn Firmware.labels(self) -> List<Symbol> { @symbols.filter(symbol => symbol.size == 0) }
 
+// Whether `rest` has each symbol that isn't among `others`, and no more.
+pub spec fn Firmware.is_rest(self, rest: [Symbol], others: [Symbol]) -> Bool {
+  (every symbol in rest { @symbols.has(symbol) and not others.has(symbol) })
+    and every symbol in @symbols { rest.has(symbol) or others.has(symbol) }
+}
+
+pub fn Firmware.symbols_except(self, others: [Symbol]) -> List<Symbol> {
+  claim @is_rest(result, others)
+
+  left_out = Set.of(others)
+  @symbols.filter(symbol => not left_out.has(symbol))
+}
+
 pub fn Firmware.section_of(self, symbol: Symbol) -> read Section? {
   @sections.first_where(section => symbol.section == section.index)
 }

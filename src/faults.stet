@@ -191,7 +191,7 @@ fn undescribed_variables(survey: Survey) -> List<Symbol> {
   }
 
   writable = Set.of(survey.firmware.sections.filter(one => one.is_writable).map(one => one.index))
-  survey.undescribed_symbols().filter(symbol => {
+  survey.undescribed.filter(symbol => {
     not symbol.is_function
       and symbol.section is some(index)
       and writable.has(index)

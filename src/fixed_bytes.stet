@@ -51,15 +51,20 @@ spec fn is_left_in(section: Section, note: Note, described: [Symbol], address: i
     and not (any padding in note.paddings { padding.span.has(address) })
 }
 
-pub fn fixed_spans(firmware: Firmware, note: Note, described: [Symbol]) -> List<Span> {
+pub fn fixed_spans(
+  firmware: Firmware,
+  note: Note,
+  described: [Symbol],
+  undescribed: [Symbol],
+) -> List<Span> {
+  proved require firmware.is_rest(undescribed, described)
   claim every address: i128 {
     covers(result, address) == is_fixed(firmware, note, described, address)
   }
 
-  movable = Set.of(described)
   note.reservations.map(reservation => reservation.span)
     + firmware.load_images.map(image => image.span())
-    + firmware.symbols.filter(symbol => not movable.has(symbol)).map(symbol => symbol.span())
+    + undescribed.map(symbol => symbol.span())
     + firmware.sections.flat_map(section => spans_left_in(section, note, described))
     + note.regions.flat_map(region => fixed_unclaimed_spans(firmware, note, region))
 }

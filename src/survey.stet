@@ -12,11 +12,13 @@ pub type Survey {
   pub readonly firmware: Firmware,
   pub readonly note: Note,
   pub readonly located: List<Located>,
+  pub readonly undescribed: List<Symbol>,  // The symbols that aren't buffers of the note.
   fixed: List<Span>,
 }
   claim matching.are_matched(@firmware, @note, @note.entries, @located)
   claim matching.are_distinct(@located)
   claim matching.are_addressable(@firmware, @note.regions)
+  claim @firmware.is_rest(@undescribed, symbols_of(@located))
   claim every address: i128 {
     covers(@fixed, address) == fixed_bytes.is_fixed(@firmware, @note, symbols_of(@located), address)
   }
@@ -35,7 +37,9 @@ pub fn Survey.new(firmware: Firmware, note: Note) -> Survey {
 
   located = matching.match_note(firmware, note)
   described = symbols_of(located)
-  Survey { firmware, note, located, fixed: fixed_bytes.fixed_spans(firmware, note, described) }
+  undescribed = firmware.symbols_except(described)
+  fixed = fixed_bytes.fixed_spans(firmware, note, described, undescribed)
+  Survey { firmware, note, located, undescribed, fixed }
 }
 
 pub spec fn Survey.is_fixed(self, address: i128) -> Bool {
@@ -45,8 +49,6 @@ pub spec fn Survey.is_fixed(self, address: i128) -> Bool {
 pub spec fn Survey.is_fixed_unclaimed(self, region: Region, address: i128) -> Bool {
   fixed_bytes.is_fixed_unclaimed(@firmware, @note, region, address)
 }
-
-pub fn Survey.undescribed_symbols(self) -> List<Symbol> { @unmoved_symbols(none) }
 
 pub spec fn Survey.has_only_buffers_in(self, span: Span) -> Bool {
   every symbol in @firmware.symbols {
@@ -60,9 +62,7 @@ pub spec fn Survey.has_only_buffers_in(self, span: Span) -> Bool {
 pub fn Survey.undescribed_in(self, span: Span) -> List<Symbol> {
   claim result.is_empty() == @has_only_buffers_in(span)
 
-  @firmware.symbols.filter(symbol => {
-    symbol.span().overlaps(span) and not @located.any(one => one.symbol == symbol)
-  })
+  @undescribed.filter(symbol => symbol.span().overlaps(span))
 }
 
 // Returns the span's lowest fixed byte.

@@ -45,20 +45,15 @@ fn Survey.problem_in(self, region: Region, only: Region?) -> Problem {
   Problem { region, modes: @note.modes, fixed: @fixed + @waiting_spans(only), buffers }
 }
 
-// Returns the symbols of the buffers that --only leaves where they are.
-fn Survey.waiting_symbols(self, only: Region?) -> List<Symbol> {
-  region = only else return []
-  symbols_of(@located.filter(one => one.region != region))
-}
-
 fn Survey.waiting_spans(self, only: Region?) -> List<Span> {
   claim every address: i128 { covers(result, address) == @is_waiting(only, address) }
 
-  @waiting_symbols(only).map(symbol => symbol.span())
+  region = only else return []
+  symbols_of(@located.filter(one => one.region != region)).map(symbol => symbol.span())
 }
 
 // Returns the symbols that no plan moves: the undescribed ones, and any that wait for --only.
 pub fn Survey.unmoved_symbols(self, only: Region?) -> List<Symbol> {
-  moved = Set.of(symbols_of(@located)).difference(Set.of(@waiting_symbols(only)))
-  @firmware.symbols.filter(symbol => not moved.has(symbol))
+  region = only else return @undescribed
+  @firmware.symbols_except(symbols_of(@located.filter(one => one.region == region)))
 }

@@ -9,12 +9,11 @@ import ./survey { Survey }
 // `only` limits just the warnings of unclaimed bytes. `freed` has any unclaimed bytes that count as
 // free without a `free` line.
 pub fn all(survey: Survey, only: Region? = none, freed: [Span] = []) -> List<Text> {
-  undescribed = survey.undescribed_symbols()
   var warnings = survey.firmware.sections.filter_map(section => outside_regions(section, survey))
   for index, one in survey.located {
     symbol = one.symbol else continue
     if lost_contents(symbol, survey.firmware) is some(warning) { warnings.push(warning) }
-    if clashing_name(one, survey.located[..index], undescribed) is some(other) {
+    if clashing_name(one, survey.located[..index], survey.undescribed) is some(other) {
       warnings.push(
         "{symbol.name} already shares bytes with {other}, and both can be live at once."
       )
