@@ -1,7 +1,7 @@
 // Generated firmwares and their notes, with a model of the memory that lists every byte.
 import random
 import ./elf { Firmware, LoadImage }
-import ./elf_files { section, symbol }
+import ./firmwares { firmware_of, section, symbol }
 import ./samples { Mode, Sketch }
 
 // What a generated run of bytes is.
@@ -57,14 +57,7 @@ pub data Board { firmware: Firmware, note: Text, rams: List<Ram> }
 
 // Each region starts where the last one ends, so a buffer that strays lands in another.
 pub fn Board.new(banks: Banks) -> Board {
-  firmware = Firmware {
-    is_linked: true,
-    is_32_bit: true,
-    sections: [],
-    symbols: [],
-    load_images: [],
-  }
-
+  firmware = firmware_of([], [])
   rams = List.filled_by(banks.size, at => {
     Ram { name: "RAM{at}", start: 0, end: 0, free: [], unclaimed: [], wanted: [] }
   })

@@ -1,5 +1,6 @@
 // These tests call the real Go code, in its sandbox.
-import ./elf_files { Binding, Flavor, elf_file, radio, section, symbol, thread_local }
+import ./elf_files { Binding, Flavor, elf_file }
+import ./firmwares { firmware_of, radio, section, symbol, thread_local }
 
 test "a file of either width and byte order reads back, whether or not its symbols are global" {
   var firmware = radio()
@@ -76,7 +77,7 @@ test "thread-local variables are read apart from the symbols, with their address
     thread_local(2, ".tbss", each(0, 0x3008, 0xffff_fff0), 16),
   ]
   symbols = [symbol("seed", 0x3004, 4, 1), symbol("state", sections[1].address + 4, 12, 2)]
-  file = elf_file(Firmware { ..radio(), sections, symbols }, each(Flavor.all), each(Binding.all))
+  file = elf_file(firmware_of(sections, symbols), each(Flavor.all), each(Binding.all))
   firmware = Elf.read(file)
   expect firmware.symbols.is_empty() and firmware.thread_locals == symbols
 }
@@ -138,7 +139,7 @@ test "a file has lost its code only if it lists some, and no section of it is wh
     sections.push(Section { ..text, has_contents: kind.has_contents })
   }
 
-  firmware = Firmware { ..radio(), sections, symbols: [symbol("a", 0x2000, 4, 1)] }
+  firmware = firmware_of(sections, [symbol("a", 0x2000, 4, 1)])
   if kinds.is_empty() or kinds.has(:whole) {
     expect Elf.read(elf_file(firmware)) == firmware
   } else {

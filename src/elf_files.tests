@@ -139,94 +139,3 @@ pub fn elf_file(
   file.put(2, [section_size, u64(headers.size), names_index])
   file.bytes + body.bytes
 }
-
-pub fn section(index: u32, name: Str, address: u64, size: u64) -> Section {
-  is_writable = name is not ".text" | ".ramfunc"
-  Section { index, name, address, size, is_writable, has_contents: name != ".bss" }
-}
-
-pub fn thread_local(index: u32, name: Str, address: u64, size: u64) -> Section {
-  Section {
-    ..section(index, name, address, size),
-    has_contents: name != ".tbss",
-    is_thread_local: true,
-  }
-}
-
-pub fn symbol(name: Str, address: u64, size: u64, section: u32?) -> Symbol {
-  Symbol { name, address, size, section }
-}
-
-// A firmware whose 4K of RAM, at 0x2000, is full. Its last 0x100 bytes are a stack with no symbol.
-pub fn radio() -> Firmware {
-  sections = [
-    section(1, ".text", 0x100, 0x400),
-    section(2, ".data", 0x2000, 0x100),
-    section(3, ".bss", 0x2100, 0xf00),
-  ]
-  symbols = [
-    symbol("font", 0x400, 0x100, 1),
-    symbol("settings", 0x2000, 0x100, 2),
-    symbol("rx", 0x2100, 0x400, 3),
-    symbol("tx", 0x2500, 0x200, 3),
-    symbol("page", 0x2700, 0x800, 3),
-    symbol("_end", 0x3000, 0, 3),
-  ]
-  Firmware { is_linked: true, is_32_bit: true, sections, symbols, load_images: [] }
-}
-
-// A firmware from a vendor's linker script. Its stack starts at _estack, the top of its 4K of RAM,
-// and the last 1K is in no section.
-pub fn vendor() -> Firmware {
-  sections = [
-    section(1, ".text", 0x0800_0000, 16),
-    section(2, ".bss", 0x2000_0000, 0x800),
-    Section { ..section(3, "._user_heap_stack", 0x2000_0800, 0x400), has_contents: false },
-  ]
-  symbols = [
-    symbol("rx", 0x2000_0000, 0x400, 2),
-    symbol("page", 0x2000_0400, 0x400, 2),
-    symbol("_estack", 0x2000_1000, 0, 1),
-  ]
-  Firmware { is_linked: true, is_32_bit: true, sections, symbols, load_images: [] }
-}
-
-// The same, with nothing in RAM but its two buffers.
-pub fn bare_vendor() -> Firmware {
-  whole = vendor()
-  Firmware { ..whole, sections: copy whole.sections[..2], symbols: copy whole.symbols[..2] }
-}
-
-// A firmware whose sections are all like .bss. They're given as starts and sizes, and numbered
-// from 1.
-pub fn in_bss(sections: [(u64, u64)], symbols: [Symbol]) -> Firmware {
-  Firmware {
-    is_linked: true,
-    is_32_bit: true,
-    sections: List.filled_by(
-      sections.size,
-      at => section(u32(at + 1), ".bss", sections[at].0, sections[at].1),
-    ),
-    symbols: copy symbols,
-    load_images: [],
-  }
-}
-
-// A firmware with a block of 72 bytes, in which the 16 before `frame` are a hole.
-pub fn relinked() -> Firmware {
-  sections: List<(u64, u64)> = [
-    (0x2000_0000, 10),
-    (0x2000_0020, 40),
-    (0x2000_0000, 16),
-    (0x2000_0048, 24),
-  ]
-  symbols = [
-    symbol("header", 0x2000_0000, 10, 1),
-    symbol("frame", 0x2000_0020, 40, 2),
-    symbol("key", 0x2000_0000, 16, 3),
-    symbol("ticks", 0x2000_0048, 24, 4),
-    symbol("__overlay_RAM_start", 0x2000_0000, 0, 1),
-    symbol("__overlay_RAM_end", 0x2000_0048, 0, 2),
-  ]
-  in_bss(sections, symbols)
-}

@@ -1,7 +1,7 @@
 // Compares the faults with a model that lists every byte of a small, crowded firmware.
 import random
 import ./boards { addresses, live_text }
-import ./elf_files { in_bss, section, symbol }
+import ./firmwares { in_bss, section, symbol }
 import ./samples { Mode, Sketch }
 
 // A `plain` variable has a section to itself, and the `pooled` ones are all in one.
@@ -38,7 +38,7 @@ fn random_variable(edit rng: random.Rng, number: Int, is_buffer: Bool) -> Variab
   Variable { name, start: start + beyond, sketch, region: none, kind }
 }
 
-fn firmware_of(variables: [Variable]) -> Firmware {
+fn firmware_holding(variables: [Variable]) -> Firmware {
   var firmware = in_bss(variables.map(one => (one.start, u64(one.sketch.size))), [])
   pool = u32(variables.size + 1)
   firmware.sections.push(section(pool, ".pool", 0, 0))
@@ -160,7 +160,7 @@ test "the faults are those that a look at each byte finds" {
     Marked { region, start: u64(rng.below(48)), size: u64(rng.below(24)) }
   })
 
-  var firmware = firmware_of(variables)
+  var firmware = firmware_holding(variables)
   firmware.symbols.append(marked.flat_map(block => block.symbols()))
   expect all(survey_as_built(firmware, note.parse(lines))) == model(variables, marked, reserved)
 }

@@ -2,9 +2,10 @@
 import random
 import system { FakeDisk, FakeEnv, FakeLog, FakeStdout }
 import ./boards { Banks, Board, Ram, addresses, crowded_banks, live_text }
-import ./elf_files {
-  Binding, Flavor, bare_vendor, elf_file, in_bss, radio, relinked, section, symbol, thread_local,
-  vendor,
+import ./elf_files { Binding, Flavor, elf_file }
+import ./firmwares {
+  bare_vendor, firmware_of, in_bss, radio, radio_with, relinked, scattered, section, symbol,
+  thread_local, two_banks, vendor,
 }
 import ./samples { Mode, Sketch, can_fit }
 
@@ -381,7 +382,7 @@ test "a fixed span names its largest occupants" {
 }
 
 test "a variable with no size isn't shown as empty bytes, or taken for padding in silence" {
-  firmware = Firmware { ..radio(), symbols: radio().symbols + [symbol("ticks", 0x2f00, 0, 3)] }
+  firmware = radio_with([symbol("ticks", 0x2f00, 0, 3)])
   expect run_on(elf_file(firmware), radio_note) == 0
   expect Stdout.out.contains("0x00002f00-0x00002fff   256  .bss     ticks\n")
 
@@ -395,7 +396,7 @@ test "padding never takes a symbol's place unless the developer is told, whateve
   (address, size) = (u64(each(0x2f0c..0x2f16)), u64(each(0, 1, 3)))
   home: u32? = if each(true, false) { 3 } else { none }
   ticks = symbol("ticks", address, size, home)
-  file = elf_file(Firmware { ..radio(), symbols: radio().symbols + [ticks] })
+  file = elf_file(radio_with([ticks]))
   expect run_on(file, radio_note) == 0 and not Stdout.out.contains("no symbol")
 
   Stdout.out = ""
@@ -414,7 +415,7 @@ test "warnings come just before the verdict" {
 }
 
 test "every warning is printed, even if there's no fit" {
-  firmware = Firmware { ..radio(), sections: radio().sections + [section(4, ".ccm", 0x8000, 16)] }
+  firmware = radio_with(sections: [section(4, ".ccm", 0x8000, 16)])
   extra = "buffer settings align 4\nnew fft size 4K align 4"
   expect run_on(elf_file(firmware), radio_note + extra) == 1
   expect Stdout.out.contains("\nWarning: section .ccm")
@@ -634,14 +635,7 @@ fn check_report(board: Board, options: Str = "") {
 test "overlays that the linker has made still fit, once their holes are called padding" (
   sketches: List<(Mode, Sketch)>,
 ) {
-  var firmware = Firmware {
-    is_linked: true,
-    is_32_bit: true,
-    sections: [],
-    symbols: [],
-    load_images: [],
-  }
-
+  var firmware = firmware_of([], [])
   var lines = "modes boot run update sleep\n", longest: u64 = 1
   for mode in Mode.all {
     index = u32(firmware.sections.size + 1)
@@ -775,7 +769,7 @@ test "--check faults no aliases, functions, constants, thread-locals or variable
     symbol("state", 0x2000_0000, 8, 8),
   ]
   lines = small_ram + "buffer buf.0 align 32 live a\nreserve stack 0x20000300 256"
-  expect run_on(elf_file(Firmware { ..radio(), sections, symbols }), lines, "--check") == 0
+  expect run_on(elf_file(firmware_of(sections, symbols)), lines, "--check") == 0
   expect Stdout.out == "The firmware is safe.\n"
 }
 
@@ -812,7 +806,7 @@ test "--check faults just the thread-local variable that's on a reservation" {
     symbol("state", 0x2000_0310, 64, 3),
   ]
   lines = small_ram + "buffer rx align 32 live a\nreserve stack 0x20000310 240"
-  expect run_on(elf_file(Firmware { ..radio(), sections, symbols }), lines, "--check") == 1
+  expect run_on(elf_file(firmware_of(sections, symbols)), lines, "--check") == 1
   expect Stdout.out == "Fault: state is on the reservation stack.\nThe firmware isn't safe.\n"
 }
 
@@ -874,18 +868,6 @@ fn run_script_on(firmware: Firmware, text: Str) -> u8 {
   code = run_on(elf_file(firmware), text, "--script overlay.ld")
   expect (Fs.files.get("overlay.ld") is some(saved) and saved == "earlier".bytes) == (code != 0)
   code
-}
-
-// Its buffers have undescribed variables between them.
-fn scattered() -> Firmware {
-  symbols = [
-    symbol("self_test", 0x2000_0000, 1024, 1),
-    symbol("ticks", 0x2000_0400, 256, 1),
-    symbol("samples", 0x2000_0500, 1024, 1),
-    symbol("state", 0x2000_0900, 256, 1),
-    symbol("page", 0x2000_0a00, 1536, 1),
-  ]
-  in_bss([(0x2000_0000, 4096)], symbols)
 }
 
 const scattered_note = """
@@ -966,7 +948,7 @@ test "a block may fit only if it has over 8 buffers, and each mode's total would
   (count, room) = (each(8, 9), each(7..=10))
   var lines = "region R 0 {room}\nfree R\nmodes idle run\n"
   for at in 0..count { lines.add("new v{at} size 1 align 2 live run\n") }
-  expect run_script_on(in_bss([], []), lines) == 1
+  expect run_script_on(firmware_of([], []), lines) == 1
   size = 2 * count - 1
   outlook = if count == 9 and room >= 9 { " A fit may exist." } else { "" }
   expect Stdout.out.starts_with(
@@ -1016,7 +998,7 @@ test "--script refuses a buffer with initial contents" {
     buffer page align 4 live update in RAM
     """
 
-  expect run_script_on(Firmware { ..radio(), sections, symbols }, lines) == 2
+  expect run_script_on(firmware_of(sections, symbols), lines) == 2
   expect Log.lines
     == ["overlay: radio.note:3: sine_table has initial contents in .data, which a block would lose"]
   expect Stdout.out == ""
@@ -1166,20 +1148,6 @@ fn check_block(ram: Ram, size: Int, alignment: u64) {
   }
 
   expect end == size
-}
-
-// Its .bss fills the first 112 bytes of RAM, and its .ccm the first 72 of CCM.
-fn two_banks() -> Firmware {
-  ccm = elf.Section { ..section(2, ".ccm", 0x1000_0000, 72), has_contents: false }
-  symbols = [
-    symbol("log", 0x2000_0000, 16, 1),
-    symbol("rx", 0x2000_0010, 64, 1),
-    symbol("tx", 0x2000_0050, 32, 1),
-    symbol("state", 0x1000_0000, 8, 2),
-    symbol("fft", 0x1000_0008, 40, 2),
-    symbol("page", 0x1000_0030, 24, 2),
-  ]
-  Firmware { ..radio(), sections: [section(1, ".bss", 0x2000_0000, 112), ccm], symbols }
 }
 
 const full_banks = "region RAM 0x20000000 112\nregion CCM 0x10000000 72\nmodes listen send\n"
@@ -1359,13 +1327,12 @@ test "a waiting buffer that lies in two regions keeps its bytes in each" {
 }
 
 test "--only keeps every other warning, whichever region it's about" {
-  sections = radio().sections + [section(4, ".ccm", 0x8000, 16)]
   twins = [
     symbol("twin", 0x2100, 4, 3),
     symbol("alias", 0x2500, 4, 3),
     symbol("ticks", 0x2f00, 0, 3),
   ]
-  file = elf_file(Firmware { ..radio(), sections, symbols: radio().symbols + twins })
+  file = elf_file(radio_with(twins, [section(4, ".ccm", 0x8000, 16)]))
   extra = """
     region DMA 0x9000 8
     buffer settings align 4

@@ -1,8 +1,7 @@
-import ./elf { Firmware }
-import ./elf_files { radio, symbol }
+import ./firmwares { radio_with, symbol }
 
 fn refusal(extra: [Symbol], lines: Str) -> Text? {
-  firmware = Firmware { ..radio(), symbols: radio().symbols + extra }
+  firmware = radio_with(extra)
   survey = Survey(firmware, note.parse("region RAM 0x2000 4K\nmodes run update\n{lines}")) catch _ {
     panic("a plain run accepts it")
   }

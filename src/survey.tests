@@ -1,5 +1,5 @@
 import ./elf { LoadImage, Section }
-import ./elf_files { radio, section, symbol }
+import ./firmwares { radio, radio_with, section, symbol }
 import ./problem { Buffer }
 
 const preamble = "region RAM 0x2000 4K\nmodes run update\n"
@@ -7,10 +7,6 @@ const preamble = "region RAM 0x2000 4K\nmodes run update\n"
 fn first_problem(firmware: Firmware, lines: Str) -> Problem {
   survey = Survey(firmware, note.parse(preamble + lines))
   survey.problems()[0]
-}
-
-fn radio_with(extra: Symbol) -> Firmware {
-  Firmware { ..radio(), symbols: radio().symbols + [extra] }
 }
 
 fn refusal(firmware: Firmware, lines: Str) -> Text? {
@@ -35,11 +31,10 @@ test "only what is described comes free" {
 }
 
 test "a buffer's bytes stay fixed where something else has them too" {
-  sections = radio().sections + [section(4, ".overlay", 0x2100, 0x10)]
   firmware = each(
-    radio_with(symbol("alias", 0x2100, 0x10, 3)),
-    radio_with(symbol("absolute", 0x2100, 0x10, none)),
-    Firmware { ..radio(), sections },
+    radio_with([symbol("alias", 0x2100, 0x10, 3)]),
+    radio_with([symbol("absolute", 0x2100, 0x10, none)]),
+    radio_with(sections: [section(4, ".overlay", 0x2100, 0x10)]),
     Firmware { ..radio(), load_images: [LoadImage { address: 0x2100, size: 0x10 }] },
   )
 
@@ -60,7 +55,7 @@ test "a section's unnamed bytes come free only where the note calls them padding
 }
 
 test "padding may cover a buffer only if it's described, and another section lies over it" {
-  overlaid = Firmware { ..radio(), sections: radio().sections + [section(4, ".ovl", 0x2100, 8)] }
+  overlaid = radio_with(sections: [section(4, ".ovl", 0x2100, 8)])
   (rx, padding) = ("buffer rx align 4\n", "padding 0x2100 8")
   expect first_problem(overlaid, rx + padding).free_spans() == [Span.at(0x2100, 0x400)]
   expect refusal(overlaid, padding) == "rx is there, so it isn't padding"
@@ -76,7 +71,7 @@ test "a buffer stays in its region unless the note moves it" {
 }
 
 test "an address picks one of two symbols with the same name" {
-  firmware = radio_with(symbol("rx", 0x2f00, 8, 3))
+  firmware = radio_with([symbol("rx", 0x2f00, 8, 3)])
   expect refusal(firmware, "buffer rx align 4")
     == "rx names several symbols: rx@0x00002100, rx@0x00002f00"
   expect first_problem(firmware, "buffer rx@0x2f00 align 4").free_spans() == [Span.at(0x2f00, 8)]
@@ -99,25 +94,25 @@ test "a note that doesn't match the firmware is refused" {
 }
 
 test "a symbol that can't be trusted or moved is refused" {
-  expect refusal(radio_with(symbol("a", 0x2f00, 4, none)), "buffer a align 4")
+  expect refusal(radio_with([symbol("a", 0x2f00, 4, none)]), "buffer a align 4")
     == "a is in no section, so it can't be moved"
-  expect refusal(radio_with(symbol("a", 0x20fe, 4, 2)), "buffer a align 4")
+  expect refusal(radio_with([symbol("a", 0x20fe, 4, 2)]), "buffer a align 4")
     == "a isn't inside its section, .data"
   expect refusal(Firmware { ..radio(), is_linked: false }, "")
     == "the ELF file isn't linked, so it has no addresses yet"
 }
 
 test "a function in RAM is neither a buffer nor padding" {
-  firmware = radio_with(Symbol { ..symbol("handler", 0x2f00, 8, 3), is_function: true })
+  firmware = radio_with([Symbol { ..symbol("handler", 0x2f00, 8, 3), is_function: true }])
   expect refusal(firmware, "buffer handler align 4") == "handler is a function"
   expect refusal(firmware, "padding 0x2f00 8") == "handler is there, so it isn't padding"
 }
 
 test "addresses and sizes are checked against the regions" {
-  expect refusal(radio_with(symbol("a", 0x2fff, 2, 3)), "")
+  expect refusal(radio_with([symbol("a", 0x2fff, 2, 3)]), "")
     == "symbol a is partly in RAM, but 0x00003000-0x00003000 is in no region"
 
-  var firmware = radio_with(symbol("a", 0x2ff0, 0x20, 3))
+  var firmware = radio_with([symbol("a", 0x2ff0, 0x20, 3)])
   firmware.sections[2].size += 0x20
   expect refusal(firmware, "region MORE 0x3000 0x10")
     == "section .bss is partly in RAM, but 0x00003010-0x0000301f is in no region"
@@ -130,7 +125,7 @@ test "addresses and sizes are checked against the regions" {
 
 test "a thread-local section isn't padding, although no symbol shows its variables" {
   tbss = Section { ..section(4, ".tbss", 0x2f10, 0x10), is_thread_local: true }
-  firmware = Firmware { ..radio(), sections: radio().sections + [tbss] }
+  firmware = radio_with(sections: [tbss])
   expect refusal(firmware, each("padding 0x2f00 0x11", "padding 0x2f1f 1"))
     == ".tbss is there, and holds thread-local variables, so it isn't padding"
   expect refusal(firmware, "padding 0x2f00 0x10\npadding 0x2f20 1") is none

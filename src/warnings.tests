@@ -1,4 +1,4 @@
-import ./elf_files { radio, section, symbol }
+import ./firmwares { radio, radio_with, section, symbol }
 import ./note
 
 fn warnings_for(firmware: Firmware, lines: Str) -> List<Text> {
@@ -11,7 +11,7 @@ test "a buffer with initial contents is pointed out" {
 }
 
 test "bytes that are already shared are pointed out, unless that's safe" {
-  firmware = Firmware { ..radio(), symbols: radio().symbols + [symbol("twin", 0x24ff, 1, 3)] }
+  firmware = radio_with([symbol("twin", 0x24ff, 1, 3)])
   rx = "buffer rx align 4 live run\n"
   expect warnings_for(firmware, rx)
     == ["rx already shares bytes with twin, and both can be live at once."]
@@ -22,7 +22,7 @@ test "bytes that are already shared are pointed out, unless that's safe" {
 }
 
 test "writable memory outside the regions is pointed out" {
-  firmware = Firmware { ..radio(), sections: radio().sections + [section(4, ".ccm", 0x8000, 16)] }
+  firmware = radio_with(sections: [section(4, ".ccm", 0x8000, 16)])
   expect warnings_for(firmware, "") == ["section .ccm, at 0x00008000-0x0000800f, is in no region."]
   expect warnings_for(firmware, "region CCM 0x8000 16").is_empty()
 }
