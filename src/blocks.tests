@@ -57,7 +57,7 @@ fn fits_in(limit: i128, buffers: [Buffer], placed: [Span]) -> Bool {
   false
 }
 
-test "nor can 5 to 8 buffers" {
+test "5 to 8 buffers can't fit in a byte less than their block" {
   var rng = random.new(each(0..10))
   buffers = List.filled_by(each(5..=8), _ => {
     modes = ["boot", "run", "update", "boot run", "run update", "update boot"][rng.below(6)]

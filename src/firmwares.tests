@@ -55,7 +55,16 @@ pub fn radio() -> Firmware {
   firmware_of(sections, symbols)
 }
 
-// The same, with more symbols or sections after its own.
+pub const radio_note = """
+  region RAM 0x2000 4K
+  modes run update
+  buffer rx align 4 live run
+  buffer tx align 4 live run
+  buffer page align 256 live update
+
+  """
+
+// The radio, with more symbols or sections after its own.
 pub fn radio_with(symbols: [Symbol] = [], sections: [Section] = []) -> Firmware {
   firmware_of(radio().sections + sections, radio().symbols + symbols)
 }
@@ -126,3 +135,6 @@ pub fn two_banks() -> Firmware {
   ]
   firmware_of([section(1, ".bss", 0x2000_0000, 112), ccm], symbols)
 }
+
+// The start of a note, for a firmware that a test writes down itself.
+pub const small_ram = "region RAM 0x20000000 1024\nfree RAM\nmodes a b\n"
