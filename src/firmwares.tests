@@ -136,5 +136,15 @@ pub fn two_banks() -> Firmware {
   firmware_of([section(1, ".bss", 0x2000_0000, 112), ccm], symbols)
 }
 
+// The last byte of `rx` is also the variable `crc`.
+pub fn crc_in_rx() -> Firmware {
+  symbols = [
+    symbol("rx", 0x2000_0000, 64, 1),
+    symbol("crc", 0x2000_003f, 1, 1),
+    symbol("tx", 0x2000_0040, 32, 1),
+  ]
+  in_bss([(0x2000_0000, 96)], symbols)
+}
+
 // The start of a note, for a firmware that a test writes down itself.
 pub const small_ram = "region RAM 0x20000000 1024\nfree RAM\nmodes a b\n"

@@ -1,7 +1,9 @@
 // Examples of --check.
 import ../elf { Section, Symbol }
 import ../elf_files { elf_file }
-import ../firmwares { firmware_of, in_bss, relinked, section, small_ram, symbol, thread_local }
+import ../firmwares {
+  crc_in_rx, firmware_of, in_bss, relinked, section, small_ram, symbol, thread_local,
+}
 import ../main { run_on }
 
 with main
@@ -201,6 +203,12 @@ test "--check refuses a new buffer that wasn't built as its line says" {
   wrong = each(NotBuilt.all)
   expect run_on(elf_file(relinked()), relinked_note + wrong.line, "--check") == 2
   expect Log.lines == ["overlay: radio.note:6: {wrong.message}"]
+  expect Stdout.out == ""
+}
+
+test "--check gives both sizes of a new buffer that was built smaller" {
+  expect run_on(elf_file(crc_in_rx()), small_ram + "new tx size 48 align 4 live b", "--check") == 2
+  expect Log.lines == ["overlay: radio.note:4: tx has 32 bytes in the ELF file, not 48"]
   expect Stdout.out == ""
 }
 

@@ -234,3 +234,42 @@ test "the last --only counts" {
   expect run_only("RAM --only CCM", full_banks + ram_buffers + ccm_buffers) == 0
   expect part_for("RAM") is none and part_for("CCM") is not none
 }
+
+test "an earlier --only doesn't plan its region, so a buffer that goes there still waits" {
+  symbols = [
+    symbol("tx", 0x2000_0000, 32, 1),
+    symbol("rx", 0x2000_0020, 64, 1),
+    symbol("log", 0x2000_0060, 16, 1),
+  ]
+  lines = """
+    region RAM 0x20000000 112
+    modes listen send
+    buffer rx align 4 live listen in RAM
+    new ack size 24 align 4 live send in RAM
+    region CCM 0x10000000 64
+    buffer tx align 4 live send in CCM
+    """
+
+  file = elf_file(in_bss([(0x2000_0000, 112)], symbols))
+  expect run_on(file, lines, "--only CCM --only RAM") == 0
+  expect Stdout.out == """
+    RAM 0x20000000-0x2000006f: 112 bytes, with 48 fixed
+
+      buffer  address     size  align  was         live    shares with
+      rx      0x20000020    64      4  0x20000020  listen  ack
+      ack     0x20000020    24      4  new         send    rx
+
+      fixed                  size  section  holds
+      0x20000000-0x2000001f    32  .bss     tx
+      0x20000060-0x2000006f    16  .bss     log
+
+      mode    buffers  with fixed  spare
+      listen       64         112      0
+      send         24          72     40
+
+      Sharing saves 24 bytes. No byte is left free.
+
+    Everything fits. Sharing saves 24 bytes.
+
+    """
+}

@@ -1,10 +1,10 @@
 // Examples of a run with no options.
 import random
 import ../boards { addresses }
-import ../elf { Section }
+import ../elf { LoadImage, Section }
 import ../elf_files { Binding, Flavor, elf_file }
 import ../firmwares {
-  bare_vendor, firmware_of, radio, radio_note, radio_with, section, symbol, vendor,
+  bare_vendor, firmware_of, in_bss, radio, radio_note, radio_with, section, symbol, vendor,
 }
 import ../main { part_for, run_on }
 import ../samples { Mode, Sketch }
@@ -226,6 +226,46 @@ test "a static buffer is planned like any other" {
     """
 }
 
+test "a note in any order, with comments and units, picks one of two statics by its address" {
+  symbols = [
+    symbol("packet", 0x2000_0000, 256, 1),
+    symbol("packet", 0x2000_0100, 1024, 1),
+    symbol("page", 0x2000_0500, 1024, 1),
+  ]
+  lines = """
+    # The radio's packet, and not the console's.
+    buffer packet@0x20000100 live run align 0x20
+    new trace size 1K align 1K live always  # Soon.
+
+    buffer page align 256 live update
+    modes run update
+    region RAM 0x20000000 3K
+    free RAM
+    """
+
+  expect run_on(elf_file(in_bss([(0x2000_0000, 2304)], symbols), binding: :local), lines) == 0
+  expect Stdout.out == """
+    RAM 0x20000000-0x20000bff: 3,072 bytes, with 256 fixed
+
+      buffer  address      size  align  was         live    shares with
+      packet  0x20000100  1,024     32  0x20000100  run     page
+      page    0x20000100  1,024    256  0x20000500  update  packet
+      trace   0x20000800  1,024  1,024  new         always  -
+
+      fixed                  size  section  holds
+      0x20000000-0x200000ff   256  .bss     packet
+
+      mode    buffers  with fixed  spare
+      run       2,048       2,304    768
+      update    2,048       2,304    768
+
+      Sharing saves 1,024 bytes. The largest free span is 768 bytes, at 0x20000500.
+
+    Everything fits. Sharing saves 1,024 bytes.
+
+    """
+}
+
 test "padding can't free a static variable" {
   lines = """
     region RAM 0x20000000 2048
@@ -271,6 +311,40 @@ test "a miss that no mode's total explains isn't called impossible" {
   expect run_on(elf_file(radio()), radio_note + extra) == 1
   expect Stdout.out.contains("The best plan is 1 byte over")
   expect Stdout.out.contains("Each mode's total would fit")
+}
+
+test "a load image stays fixed in a free region, and the first of three tied modes is named" {
+  symbols = [symbol("rx", 0x2000_0000, 16, 1), symbol("tx", 0x2000_0010, 16, 1)]
+  var firmware = in_bss([(0x2000_0000, 32)], symbols)
+  firmware.load_images.push(LoadImage { address: 0x2000_0020, size: 16 })
+  lines = """
+    region RAM 0x20000000 48
+    free RAM
+    modes boot run update
+    buffer rx align 4 live boot,run
+    buffer tx align 4 live run,update
+    new page size 16 align 4 live update,boot
+    """
+
+  expect run_on(elf_file(firmware), lines) == 1
+  expect Stdout.out == """
+    RAM 0x20000000-0x2000002f: 48 bytes, with 16 fixed
+
+      fixed                  size  section  holds
+      0x20000020-0x2000002f    16  -        no symbol
+
+      mode    buffers  with fixed  spare
+      boot         32          48      0
+      run          32          48      0
+      update       32          48      0
+
+      The best plan is 16 bytes over: the largest free span would have to be that much longer.
+      Mode boot needs the most memory, 48 bytes.
+      Each mode's total would fit, but not around the fixed bytes, alignments and other modes.
+
+    No fit was found, so no addresses are proposed.
+
+    """
 }
 
 test "a fit that the search missed isn't called impossible" {
@@ -392,6 +466,58 @@ test "warnings come just before the verdict" {
   expect Stdout.out.ends_with(
     "moving or sharing it loses.\n\nEverything fits. Sharing saves 1,536 bytes.\n"
   )
+}
+
+test "the warnings go from sections to buffers to padding, and none stops a plan" {
+  sections = [
+    section(1, ".text", 0x0800_0000, 16),
+    section(2, ".data", 0x2000_0000, 16),
+    section(3, ".bss", 0x2000_0010, 96),
+    Section { ..section(4, ".ccm", 0x1000_0000, 16), has_contents: false },
+  ]
+  symbols = [
+    symbol("gains", 0x2000_0000, 16, 2),
+    symbol("rx", 0x2000_0010, 32, 3),
+    symbol("tx", 0x2000_0030, 32, 3),
+    symbol("header", 0x2000_0030, 8, 3),
+    symbol("ticks", 0x2000_0050, 0, 3),
+  ]
+  lines = """
+    region RAM 0x20000000 112
+    modes run update
+    buffer gains align 256 in RAM
+    buffer rx align 16 live run in RAM
+    buffer tx align 16 live update in RAM
+    padding 0x20000050 4
+    """
+
+  expect run_on(elf_file(firmware_of(sections, symbols)), lines) == 0
+  expect Stdout.out == """
+    RAM 0x20000000-0x2000006f: 112 bytes, with 36 fixed
+
+      buffer  address     size  align  was         live    shares with
+      gains   0x20000000    16    256  0x20000000  always  -
+      rx      0x20000010    32     16  0x20000010  run     tx
+      tx      0x20000010    32     16  0x20000030  update  rx
+
+      fixed                  size  section  holds
+      0x20000030-0x20000037     8  .bss     header
+      0x20000054-0x2000006f    28  .bss     no symbol
+
+      mode    buffers  with fixed  spare
+      run          48          84     28
+      update       48          84     28
+
+      Sharing saves 32 bytes. The largest free span is 28 bytes, at 0x20000038.
+
+    Warning: section .ccm, at 0x10000000-0x1000000f, is in no region.
+    Warning: gains has initial contents in .data, which moving or sharing it loses.
+    Warning: tx already shares bytes with header, and both can be live at once.
+    Warning: the padding on line 6 covers ticks, which has no size and may be a variable.
+
+    Everything fits. Sharing saves 32 bytes.
+
+    """
 }
 
 test "every warning is printed, even if there's no fit" {

@@ -1,6 +1,8 @@
 // Examples of --script. The scripts in test/ link with the file that it writes.
 import ../elf_files { elf_file }
-import ../firmwares { firmware_of, in_bss, relinked, scattered, section, small_ram, symbol }
+import ../firmwares {
+  crc_in_rx, firmware_of, in_bss, relinked, scattered, section, small_ram, symbol,
+}
 import ../main { run_on, run_script_on }
 
 with main
@@ -101,6 +103,19 @@ test "a block may fit only if it has over 8 buffers, and each mode's total would
   )
 }
 
+test "a block of nine that's over only by its holes says that a fit may exist" {
+  var lines = "region RAM 0x20000000 144\nfree RAM\nmodes idle run\n"
+  for at in 0..9 { lines.add("new slot{at} size 12 align 16 live run\n") }
+  firmware = in_bss([(0x2000_0000, 16)], [symbol("ticks", 0x2000_0000, 16, 1)])
+  expect run_script_on(firmware, lines) == 1
+  expect Stdout.out == """
+    RAM: a block of 140 bytes, aligned to 16, is 12 bytes over. Mode run needs the most memory, 124 bytes. A fit may exist.
+
+    No fit was found, so no addresses are proposed.
+
+    """
+}
+
 test "--script and --check can't be combined" {
   expect run_on(elf_file(scattered()), scattered_note, "--check --script overlay.ld") == 2
   expect Stdout.out == "" and not Fs.files.has("overlay.ld")
@@ -111,6 +126,13 @@ test "a script that can't be written, or would replace an input, exits with 3" {
   expect run_on(file, scattered_note, "--script {target}") == 3
   expect Stdout.out == "" and Log.lines[0].starts_with("overlay: the script wasn't written: ")
   expect Fs.files.get("radio.elf") == file and Fs.files.get("radio.note") == scattered_note.bytes
+}
+
+test "a script that would replace the note says so, and leaves the note as it was" {
+  lines = small_ram + "buffer tx align 4 live b"
+  expect run_on(elf_file(crc_in_rx()), lines, "--script radio.note") == 3
+  expect Log.lines == ["overlay: the script wasn't written: it would replace one of the inputs"]
+  expect Stdout.out == "" and Fs.files.get("radio.note") == lines.bytes
 }
 
 test "--script refuses one of two variables with the same name" {
@@ -145,6 +167,13 @@ test "--script refuses a buffer with initial contents" {
   expect run_script_on(firmware_of(sections, symbols), lines) == 2
   expect Log.lines
     == ["overlay: radio.note:3: sine_table has initial contents in .data, which a block would lose"]
+  expect Stdout.out == ""
+}
+
+test "--script refuses a buffer whose last byte is an undescribed variable" {
+  lines = small_ram + "buffer tx align 4 live b\nbuffer rx align 4 live a"
+  expect run_script_on(crc_in_rx(), lines) == 2
+  expect Log.lines == ["overlay: radio.note:5: rx shares bytes with crc, which isn't described"]
   expect Stdout.out == ""
 }
 
