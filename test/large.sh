@@ -1,6 +1,6 @@
 #!/bin/sh
 # Plans 3,000 buffers in 16 modes, among 50,000 other symbols, in a file that the real linker made.
-set -eu
+. "$(dirname "$0")/helpers.sh"
 
 awk 'BEGIN {
   srand(1)
@@ -33,10 +33,8 @@ grep -v '^free' fits.note > unclaimed.note
 grep '^Warning: RAM has .* bytes unclaimed' out
 test "$(grep -c '^  v[0-9]' out)" = 3000
 
-code=0
-"$PROGRAM" large.elf misses.note > out || code=$?
-test "$code" = 1
-grep 'Mode m7 needs the most memory' out
+expect_exit 1 "$PROGRAM" large.elf misses.note
+expect_text out 'Mode m7 needs the most memory'
 
 # With --only, the 1,000 buffers that are bound for a region that's too small stay where they are.
 {
@@ -46,10 +44,8 @@ grep 'Mode m7 needs the most memory' out
 "$PROGRAM" --only RAM large.elf split.note > out
 test "$(grep -c '^  v[0-9]' out)" = 2000
 
-code=0
-"$PROGRAM" --only CCM large.elf split.note > out || code=$?
-test "$code" = 1
-grep 'more than CCM has' out
+expect_exit 1 "$PROGRAM" --only CCM large.elf split.note
+expect_text out 'more than CCM has'
 
 # The same buffers, each in a section of its own, are linked with the script and checked.
 awk 'NR == FNR { is_buffer[$2] = 1; next }
@@ -74,9 +70,7 @@ test "$(block_size again)" -le "$(block_size out)"
 
 # Out of the note, most of the buffers clash. The lowest can't, and nor can any other variable.
 grep -v '^buffer' fits.note > undescribed.note
-code=0
-"$PROGRAM" --check relinked.elf undescribed.note > out || code=$?
-test "$code" = 1
+expect_exit 1 "$PROGRAM" --check relinked.elf undescribed.note
 clashes=$(grep -c 'neither is described' out)
 test "$clashes" -gt 1500
 test "$clashes" -lt 3000

@@ -1,27 +1,8 @@
 #!/bin/sh
-# Tests the output and exit codes of the built program, $PROGRAM. It runs in an empty folder.
-set -eu
+# Tests the output and exit codes of the built program, on the firmware in example/.
+. "$(dirname "$0")/helpers.sh"
 
-# Runs a command, saves what it prints in the files out and err, and checks its exit code.
-expect_exit() {
-  expected_code=$1
-  shift
-  code=0
-  "$@" > out 2> err || code=$?
-  if [ "$code" != "$expected_code" ]; then
-    echo "$*: expected exit code $expected_code, but got $code: $(cat err)"
-    exit 1
-  fi
-}
-
-expect_text() {
-  grep -qF -- "$2" "$1" || { echo "expected '$2' in $1, but got: $(cat "$1")"; exit 1; }
-}
-
-example=$(dirname "$0")/../example
-cc -c -fno-toplevel-reorder "$example/sensor.c" -o sensor.o
-: > overlay.ld
-ld -T "$example/sensor.ld" sensor.o -o sensor.elf
+link_example
 cp "$example/sensor.note" .
 
 # README.md has to show this very report.

@@ -1,7 +1,7 @@
 #!/bin/sh
 # Links 512 bytes in each way that a linker script can set them aside. However that's done, they
 # have to be fixed, and the sections for debuggers mustn't add to them.
-set -eu
+. "$(dirname "$0")/helpers.sh"
 
 echo 'void reset(void) { for (;;) {} }' > reset.c
 echo 'unsigned char pool[512] __attribute__((section(".pool")));' > variable.c
@@ -9,7 +9,6 @@ printf '.section .pool\npool: .skip 512\n.size pool, 512\n' > flagless.s
 : > nothing.s
 cc -g -c -Wa,--noexecstack reset.c variable.c flagless.s nothing.s
 
-failures=0
 for address in 0 0x20000000; do
   printf 'region RAM %s 4K\nfree RAM\nmodes run\n' $address > note
   for type in '' '(NOLOAD)' '(COPY)' '(INFO)'; do
@@ -23,12 +22,9 @@ SECTIONS {
 }
 END
       ld -e reset -T firmware.ld reset.o $input.o -o firmware.elf
-      "$PROGRAM" firmware.elf note > out
-      if ! grep -q 'with 512 fixed' out; then
-        echo "$input in .pool $address $type: $(head -n 1 out)"
-        failures=$((failures + 1))
-      fi
+      context="$input in .pool $address $type"
+      expect_exit 0 "$PROGRAM" firmware.elf note
+      expect_text out 'with 512 fixed'
     done
   done
 done
-test $failures = 0

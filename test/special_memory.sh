@@ -1,6 +1,7 @@
 #!/bin/sh
-# Tries kinds of memory that a real linker writes in its own way, and that no buffer may land on.
-set -eu
+# Tries kinds of memory that a real linker writes in its own way, and that no buffer may land on: a
+# (COPY) heap and stack, thread-local data, and the holes in an OVERLAY.
+. "$(dirname "$0")/helpers.sh"
 
 cat > firmware.c <<'END'
 __thread unsigned char last_error[64] = {1};
@@ -32,12 +33,9 @@ ld -T firmware.ld firmware.o -o firmware.elf
 # Takes an exit code, more lines for the note, and a text that the program has to print.
 check() {
   printf 'region RAM 0x20000000 2K\nfree RAM\nmodes run\n%b\n' "$2" > note
-  code=0
-  "$PROGRAM" firmware.elf note > out 2>&1 || code=$?
-  if [ "$code" != "$1" ] || ! grep -qF -- "$3" out; then
-    echo "$2: expected exit code $1 and '$3', but got $code: $(cat out)"
-    exit 1
-  fi
+  context=$2
+  expect_exit "$1" "$PROGRAM" firmware.elf note
+  if [ "$1" = 2 ]; then expect_text err "$3"; else expect_text out "$3"; fi
 }
 
 # Only the 256 bytes between the heap and the stack are free.
