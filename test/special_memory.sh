@@ -2,6 +2,7 @@
 # Tries kinds of memory that a real linker writes in its own way, and that no buffer may land on: a
 # (COPY) heap and stack, thread-local data, and the holes in an OVERLAY.
 . "$(dirname "$0")/helpers.sh"
+use_bits 64
 
 cat > firmware.c <<'END'
 __thread unsigned char last_error[64] = {1};
@@ -10,25 +11,14 @@ unsigned char heap[512] __attribute__((section(".heap")));
 void reset(void) { for (;;) {} }
 END
 
-# Arm's own scripts declare the heap and the stack like this.
-cat > firmware.ld <<'END'
-MEMORY {
-  FLASH (rx) : ORIGIN = 0x08000000, LENGTH = 64K
-  RAM (rw)   : ORIGIN = 0x20000000, LENGTH = 2K
-}
-ENTRY(reset)
-SECTIONS {
-  .text : { *(.text*) } > FLASH
-  .tdata : { *(.tdata*) } > RAM AT > FLASH
-  .bss (NOLOAD) : { *(.bss*) } > RAM
-  .heap (COPY) : { *(.heap) } > RAM
-  .stack 0x20000400 (COPY) : { . += 1K; } > RAM
-  /DISCARD/ : { *(.eh_frame) *(.note*) }
-}
-END
-
 cc -g -c firmware.c
-ld -T firmware.ld firmware.o -o firmware.elf
+
+# Takes the linker script's line for the heap. Arm's own scripts declare it and the stack as (COPY).
+link_with_heap() {
+  write_linker_script "$(ram RAM 0x20000000 2K)" '.tdata : { *(.tdata*) } > RAM AT > FLASH' \
+    "$bss" "$1" '.stack 0x20000400 (COPY) : { . += 1K; } > RAM'
+  link firmware.o
+}
 
 # Takes an exit code, more lines for the note, and a text that the program has to print.
 check() {
@@ -39,6 +29,7 @@ check() {
 }
 
 # Only the 256 bytes between the heap and the stack are free.
+link_with_heap '.heap (COPY) : { *(.heap) } > RAM'
 check 0 'new a size 256 align 1' '  a       0x20000300'
 check 1 'new a size 257 align 1' 'The best plan is 1 byte over'
 check 2 'padding 0x20000100 4' "heap is there, so it isn't padding"
@@ -51,8 +42,7 @@ check 2 'padding 0x20000000 4' '.tdata is there, and holds thread-local variable
 check 0 'region ITCM 0 64\nfree ITCM\nnew a size 64 align 1 in ITCM' '  a       0x00000000'
 
 # A chip's tightly coupled memory often begins at 0, and a heap there has no address to show for it.
-sed 's/\.heap (COPY) :\(.*\) > RAM/.heap 0 (COPY) :\1/' firmware.ld > tcm.ld
-ld -T tcm.ld firmware.o -o firmware.elf
+link_with_heap '.heap 0 (COPY) : { *(.heap) }'
 check 0 'region TCM 0 1K\nfree TCM\nnew a size 512 align 1 in TCM' '  a       0x00000200'
 
 # A plan that's applied with OVERLAY leaves a hole before `samples`, in the middle of `page`.
@@ -62,7 +52,7 @@ unsigned char header[10] IN(".first", 4);
 unsigned char samples[2016] IN(".second", 32);
 unsigned char page[2048] IN(".other", 4);
 END
-cat > overlaid.ld <<'END'
+cat > firmware.ld <<'END'
 SECTIONS {
   OVERLAY 0x20000000 : AT(0x08000000) {
     .run { *(.first) *(.second) }
@@ -72,7 +62,7 @@ SECTIONS {
 }
 END
 cc -c overlaid.c
-ld -e 0 -T overlaid.ld overlaid.o -o firmware.elf
+link -e 0 overlaid.o
 buffers='modes update
 buffer header align 4 live run
 buffer samples align 32 live run

@@ -1,7 +1,7 @@
 #!/bin/sh
 # Links thread-local variables in each way that changes what their offsets count from. Every byte is
 # a reservation, so --check has to list each variable on just the bytes that ld's map gives it.
-set -eu
+. "$(dirname "$0")/helpers.sh"
 
 {
   printf 'region RAM 0x20000000 128\nregion CCM 0x10000000 128\nmodes run\n'
@@ -16,23 +16,12 @@ char flag[1] = {1};
 void reset(void) {}'
 
 # Takes more source, and the linker script's lines for the thread-local sections.
-link() {
+build() {
   printf '%s\n' "$zeroed" "$1" > firmware.c
-  cat > firmware.ld <<END
-MEMORY {
-  FLASH (rx) : ORIGIN = 0x08000000, LENGTH = 64K
-  RAM (rw)   : ORIGIN = 0x20000000, LENGTH = 128
-  CCM (rw)   : ORIGIN = 0x10000000, LENGTH = 128
-}
-SECTIONS {
-  .text : { *(.text*) } > FLASH
-  .data : { *(.data*) } > RAM AT > FLASH
-  $2
-  /DISCARD/ : { *(.eh_frame) *(.note*) }
-}
-END
-  cc $target -fno-pie -fdata-sections -c firmware.c
-  ld -m $emulation -e reset --no-warn-rwx-segments -T firmware.ld -Map map firmware.o -o firmware.elf
+  context=$1
+  write_linker_script "$(ram RAM 0x20000000 128) $(ram CCM 0x10000000 128)" "$data" "$2"
+  compile firmware.c
+  link --no-warn-rwx-segments -Map map firmware.o
 }
 
 # Reads a name, an address and a size from each line.
@@ -43,26 +32,26 @@ expect_bytes() {
     done
   done | sort > expected
   grep -q state expected
-  "$PROGRAM" --check firmware.elf note | grep '^Fault' | grep -v flag | sort | diff expected - \
-    || { cat firmware.c firmware.ld; exit 1; }
+  expect_exit 1 "$PROGRAM" --check firmware.elf note
+  grep '^Fault' out | grep -v flag | sort | diff expected - || fail "the faults aren't the map's"
 }
 
 tdata='.tdata : { *(.tdata*) }'
 tbss='.tbss : { *(.tbss*) }'
-for pair in '-m32 elf_i386' '-m64 elf_x86_64'; do
-  target=${pair% *} emulation=${pair#* }
+for width in 32 64; do
+  use_bits $width
   for source in '' '__thread char seed[6] = {1};'; do
     for lines in "$tdata > RAM AT > FLASH $tbss > RAM" "$tdata > FLASH $tbss > RAM" \
       "$tdata > RAM $tbss > CCM" "$tbss > RAM .tdata 0x20000060 : { *(.tdata*) } > RAM" \
       ".tdata : { . = ALIGN(4); *(.tdata*) } > RAM $tbss > RAM" \
       '.tls (COPY) : { . += 4; *(.tdata* .tbss*) } > RAM'; do
-      link "$source" "$lines"
+      build "$source" "$lines"
       awk '/^ \.t(bss|data)\./ { sub(/.*\./, "", $1); print $1, $2, $3 }' map | expect_bytes
     done
   done
 
   # These offsets count from an empty .tdata that ld has dropped, so each variable could be anywhere
   # in .tbss.
-  link 'asm(".section .tdata, \"awT\"; .text");' "$tdata > FLASH $tbss > RAM"
+  build 'asm(".section .tdata, \"awT\"; .text");' "$tdata > FLASH $tbss > RAM"
   awk '/^\.tbss / { print "state", $2, $3; print "count", $2, $3 }' map | expect_bytes
 done
