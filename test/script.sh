@@ -86,6 +86,12 @@ buffers_sit_as_planned() {
   expect_exit 0 "$PROGRAM" --check firmware.elf note
 }
 
+# Some targets' compilers put a small variable in .sbss.NAME, or a large one in .lbss.NAME.
+small_and_large_buffers_are_gathered() {
+  objcopy --rename-section .bss.rx=.sbss.rx --rename-section .bss.spectrum=.lbss.spectrum firmware.o
+  buffers_sit_as_planned
+}
+
 # That goes for --script and for a plain run.
 relinked_firmware_can_be_planned_again() {
   link $inputs
@@ -182,6 +188,7 @@ for width in 32 64; do
   mv firmware.elf first.elf
 
   run buffers_sit_as_planned
+  run small_and_large_buffers_are_gathered
   run relinked_firmware_can_be_planned_again
   run buffer_that_is_not_as_planned_fails_the_link
   run linker_still_notices_a_section_pinned_on_a_block
