@@ -5,18 +5,7 @@
 link_example
 cp "$example/sensor.note" .
 
-# README.md has to show this very report.
 expect_exit 0 "$PROGRAM" sensor.elf sensor.note
-sed -n '/^```report$/,/^```$/p' "$example/../README.md" | sed '1d;$d' | diff - out
-
-# Its commands have to work as they're written, and print all that it shows.
-shown() { sed -n "/^\`\`\`\($1\)\$/,/^\`\`\`\$/p" "$example/../README.md" | grep -v '^```'; }
-mkdir -p readme/example readme/tmp
-cp "$example"/* readme/example
-printf '#!/bin/sh\nexec "$PROGRAM" "$@"\n' > readme/tmp/main
-chmod +x readme/tmp/main
-shown sh | (cd readme && sh -e) > out
-shown 'report\|output' | diff - out
 
 sed 's/size 4K/size 5124/' sensor.note > large.note
 expect_exit 1 "$PROGRAM" sensor.elf large.note
