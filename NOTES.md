@@ -12,36 +12,33 @@
 9. In a firmware that links with the script, a symbol that follows .bss marks where .bss ends, in .bss's region, even if .bss is empty. The one exception is an empty .bss in a linker script that, after the INCLUDE, sends every object's plain `.bss` section elsewhere, and also uses the address of .bss or gives it an archive's empty section.
 
 ## Other rules
-- The firmware is in one mode at a time. A buffer whose contents outlast a change of mode has to list both modes, and two jobs that can run side by side need a mode of their own.
-- Without `--script`, undescribed variables don't move, since their alignment is unknown. A relink that packs them closer could fit where this program finds no fit.
-- .tbss takes memory, even under another section. A buffer that the linker put there has to move, so a full firmware that works can be told that no plan can fit.
-- Of two variables with one name and address, one has to be renamed before either can be described.
-- Without `--script`, "over" is how much longer the region's largest free span would have to be, even if a smaller span would need less. It can exceed a mode's shortfall, since a buffer can't be split around fixed bytes.
-- If any region that's planned has no fit, only such regions are reported.
-- With `--only`, a buffer that's waiting to leave the region is listed among the fixed spans by its name, and stays fixed in every mode, even under a `padding` line. The warnings still treat it as a described buffer.
-- If `--only` is given twice, the last one counts.
-- Without `--script`, the saving isn't always the largest possible, even for two buffers. Each buffer gets the lowest address that suits it in the first free span with room, and of the orders tried, one that occupies the fewest bytes is kept. The search doesn't try to leave buffers where they were.
-- The bytes saved are the buffers' sizes less the bytes that they occupy, even if the firmware already shares some. With `--script`, the holes in a block count as occupied, and a loss in one region is set against a gain in another.
-- If modes tie for the most memory, the one declared first is named.
-- A section or a symbol that's only partly inside the regions is refused. One that's wholly outside is ignored, with a warning if it's a writable section.
+### What counts as memory
 - A section is in memory if it's marked as allocated or writable, has an address other than 0, or holds a symbol that has a size. That takes in a linker script's `(COPY)` stack or heap. One at address 0 with none of those signs looks like debugging data, and has to be reserved.
-- In a firmware that was linked with the script, `.overlay_block.REGION` doesn't count as a section unless it has contents or a variable, and `.overlay_buffer.NAME` has no initial contents. That holds with or without the options.
-- A described buffer has to have a size, and lie in a writable section. Without `in`, it has to lie wholly in one region. Functions and thread-local variables can't be described.
-- A described buffer with initial contents, or one that already shares bytes with a variable that can be live with it, is planned anyway, with a warning. `--script` refuses it, unless it only shares bytes with another described buffer.
-- Stripped files, unlinked object files and copies that keep the symbols but not the code, such as a .debug file, are refused.
-- A blank section header, other than the first, counts as damage.
-- Regions can't overlap, reservations and padding have to lie inside them, and padding can't cover a symbol that has a size, or any part of a thread-local section. The one exception is a described buffer that another section lies over, since a hole in one overlay can fall in another's buffer.
-- A symbol with no size may be a mere label, or a variable written in assembly. Padding over its address is accepted with a warning, and a fixed span that holds nothing else is listed under its name, unless the span is unclaimed.
-- An alignment is a power of two, and has to be given. A number with a leading zero is refused, since a linker script would read it as octal.
-- A linked firmware's block, for `--check` and for planning again, is what lies between the region's own two symbols, `__overlay_REGION_start` and `__overlay_REGION_end`. If one is missing or repeated, or they're out of order, there's no such block. In a region that ends a 32-bit chip's memory, an end of 0 means the top. Its holes aren't counted in `--script`'s warning of unclaimed bytes.
-- For `--script`, a numbered name like `buf.0` has at least one digit after its last dot, so `buf.` is accepted.
-- `--script` refuses an odd name for any region, even one that has no buffers.
-- The link has to fail if a buffer would be outside the note's region, if a buffer or a block would be on a reservation, or if .bss would be on a block. So a `reserve` line for a heap that follows .bss has to be moved before a block can grow into it.
-- The script can't see whether a symbol follows .bss. So the link fails for an empty .bss that it can't keep, or that starts in a block or in the alignment gap before one, even if no symbol would suffer.
-- A firmware that's linked with the script has a local symbol `.startof..bss`, which a report may list like any other with no size.
+- A section or a symbol that's wholly outside the regions is ignored, with a warning if it's a writable section.
+- .tbss takes memory, even under another section. A buffer that the linker put there has to move, so a full firmware that works can be told that no plan can fit.
+- A symbol with no size may be a mere label, or a variable written in assembly. It overlaps nothing, but padding over its address gets a warning. A fixed span that holds nothing else is listed under its name, unless the span is unclaimed.
+- In a firmware that was linked with the script, `.overlay_block.REGION` doesn't count as a section unless it has contents or a variable, and `.overlay_buffer.NAME` has no initial contents. The firmware also has a local symbol `.startof..bss`, with no size, which a report may list.
+- A linked firmware's block is what lies between the region's own two symbols. If one is missing or repeated, or they're out of order, there's no such block. In a region that ends a 32-bit chip's memory, an end of 0 means the top.
+
+### What a note may say
+- A described buffer has to have a size, and lie in a writable section. Without `in`, it has to lie wholly in one region. Functions and thread-local variables can't be described, and nor can either of two variables with one name and address, until one is renamed.
+- Reservations and padding have to lie inside the regions. Padding can cover a described buffer only if another section lies over it.
+
+### Plans and reports
+- Without `--script`, undescribed variables don't move, since their alignment is unknown. So a relink that packs them closer could fit where a plain run finds no fit.
+- Without `--script`, a buffer with initial contents, or one that already shares bytes with a variable that can be live with it, is planned anyway, with a warning. With `--script`, that's so only for one that shares bytes with another described buffer.
+- Without `--script`, each buffer gets the lowest address that suits it in the first free span with room, and of the orders tried, one that occupies the fewest bytes is kept. So even two buffers may not save all that they could. The search doesn't try to leave buffers where they were.
+- Without `--script`, "over" is how much longer the region's largest free span would have to be, even if a smaller span would need less. It can exceed a mode's shortfall, since a buffer can't be split around fixed bytes.
+- The bytes saved count any that the firmware already shares.
+- If modes tie for the most memory, the one declared first is named.
+- Sizes and alignments are printed with commas.
+
+### The options
+- If `--only` is given twice, the last one counts.
+- With `--only`, a buffer that's waiting to leave the region stays fixed even under a `padding` line.
 - `--script` counts functions and symbols with no size as a buffer's namesakes, and the script's own symbols too, but not thread-local variables.
+- `--script` leaves the holes of an earlier block out of its warning of unclaimed bytes.
 - `--script` writes FILE whole or not at all, before it prints. If it can't, or if FILE is one of the two inputs, it prints no report and exits with 3.
-- `--check` refuses what a plain run refuses. That includes a buffer with no `in` that lies in no one region, and a `padding` line that a variable has moved onto.
-- For `--check`, a symbol with no size overlaps nothing, and a buffer on a reservation is on fixed bytes.
+- The script can't see whether a symbol follows .bss. So the link fails for an empty .bss that it can't keep, or that starts in a block or in the alignment gap before one, even if no symbol would suffer.
+- For `--check`, a buffer on a reservation is on fixed bytes.
 - If the ELF file doesn't show what the thread-local variables' offsets count from, `--check` gives each the whole of its section.
-- An alignment is printed with commas, like every other figure.
